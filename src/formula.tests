@@ -1,0 +1,27 @@
+const names: List<Text> = ["arm", "gap"]
+
+fn value_of(text: Str) -> F64 { parse(text, names).value([400.0, 30.0]) }
+
+test "a formula adds up numbers and multiples of dimensions" {
+  expect value_of("12.5") == 12.5
+  expect value_of("-arm/2") == -200.0
+  expect value_of(" +arm - gap + 1 ") == 371.0
+  expect value_of("0.5 * arm + gap * 2") == 260.0
+  expect value_of("3 * arm / 4") == 300.0
+}
+
+test "a formula knows which dimensions it mentions" {
+  formula = parse("5 - gap", names)
+  expect formula.mentions(1) and not formula.mentions(0)
+}
+
+test "a term that can't be read is named" {
+  term =
+    each("leg", "arm * gap", "arm / gap", "arm / 0", "0 / 0", "2 arm", "arm / 2 / 2", "2e9", "")
+  expect parse("1 + {term}", names) fails BadTerm { text: term }
+}
+
+test "any text is read or refused" (text: Text) {
+  formula = parse(text, names) catch _ { return }
+  expect formula.value([400.0, 30.0]).is_finite()
+}
