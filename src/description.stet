@@ -1,0 +1,39 @@
+// The antenna as the engineer describes it. Lengths are in millimeters, and frequencies in MHz.
+import vectors
+import ./formula { Formula }
+
+pub type Position = vectors.Vec3<F64>
+
+// A count of segments or frequencies. A model with more segments would need a 160 GB matrix.
+pub const max_count = 100_000
+
+pub type Count = Int where 1 <= it <= max_count
+
+// A named length or spacing, which trimming may move between `low` and `high`.
+pub data Dimension { name: Text, value: F64, low: F64, high: F64 } where low <= value <= high
+
+pub data Point { name: Text, x: Formula, y: Formula, z: Formula }
+
+// `from` and `to` are indexes of points. Wires are joined where they name the same point.
+pub data Wire { name: Text, from: Size, to: Size, diameter: F64, segments: Count? }
+
+// `segment` counts from 1 at the wire's `from` end. If it's none, the middle segment is the feed.
+pub data Feed { wire: Size, segment: Count? }
+
+pub data Band { low: F64, high: F64, checks: Count } where 0.0 < low <= high
+
+pub data Description {
+  band: Band,
+  cable_ohms: F64,
+  swr_goal: F64,
+  dimensions: List<Dimension>,
+  points: List<Point>,
+  wires: List<Wire>,
+  feed: Feed,
+}
+
+pub fn Description.values(self) -> List<F64> { @dimensions.map(dimension => dimension.value) }
+
+pub fn Point.position(self, values: [F64]) -> Position {
+  vectors.vec3(@x.value(values), @y.value(values), @z.value(values))
+}

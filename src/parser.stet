@@ -1,0 +1,206 @@
+// Reads a description, which has one statement on each line, in any order.
+import ./description { Band, Count, Description, Dimension, Feed, Point, Wire, max_count }
+import ./formula
+
+const default_checks = 9
+const default_cable_ohms = 50.0
+const default_swr_goal = 1.5
+const min_diameter = 0.001
+
+table Keyword | usage: Str {
+  band        | "band LOW to HIGH MHz [checks COUNT]"
+  cable       | "cable IMPEDANCE ohms"
+  goal        | "goal swr RATIO"
+  dimension   | "dimension NAME LENGTH [from LOW to HIGH]"
+  point       | "point NAME at X, Y, Z"
+  wire        | "wire NAME from POINT to POINT diameter LENGTH [segments COUNT]"
+  feed        | "feed WIRE [segment NUMBER]"
+}
+
+// `line` is none if the mistake is a statement that's missing.
+pub data Mistake { line: Int?, message: Text }
+
+Mistake is Shown {
+  fn text(self) -> Text {
+    if @line is some(line) { "line {line}: {@message}" } else { @message }
+  }
+}
+
+type Statement { line: Int, keyword: Keyword, words: List<Text> }
+
+fn Statement.mistake(self, message: Str) -> Mistake { Mistake { line: @line, message } }
+
+fn Statement.misworded(self) -> Mistake { @mistake("expected `{@keyword.usage}`") }
+
+fn Statement.number(self, word: Str) -> F64 {
+  formula.parse_number(word) else fail @mistake("`{word}` isn't a number of at most a billion")
+}
+
+fn Statement.count(self, word: Str) -> Count {
+  if word.to_int() is some(count) and 1 <= count <= max_count { return count }
+  fail @mistake("`{word}` isn't a whole number from 1 to {max_count}")
+}
+
+// Reads the words that may end a statement, such as `segments 11`.
+fn Statement.optional_count(self, label: Str, words: [Text]) -> Count? {
+  match words {
+    [] => none
+    [first, count] if first == label => @count(count)
+    else => fail @misworded()
+  }
+}
+
+fn Statement.index_of(self, kind: Keyword, name: Str, names: [Text]) -> Size {
+  claim if succeeds { result < names.size and names[result] == name }
+
+  names.find_where(known => known == name) else fail @mistake("no {kind.name} is named `{name}`")
+}
+
+fn split_statements(text: Str) -> List<Statement> {
+  var statements = List<Statement>()
+  for index, line in text.lines() {
+    words = line.cut('#').0.words().map(word => copy word)
+    first = words.first() else continue
+    keyword = Keyword.from_name(first) else {
+      known = Keyword.all.map(keyword => keyword.name).join(", ")
+      fail Mistake { line: index + 1, message: "`{first}` isn't one of {known}" }
+    }
+
+    statements.push(Statement { line: index + 1, keyword, words: words[1..] })
+  }
+
+  statements
+}
+
+fn all_of(statements: [Statement], keyword: Keyword) -> List<Statement> {
+  statements.filter(statement => statement.keyword == keyword)
+}
+
+fn at_most_one(statements: [Statement], keyword: Keyword) -> Statement? {
+  found = all_of(statements, keyword)
+  if found.size > 1 {
+    fail found[1].mistake("there can be only one `{keyword.name}` line")
+  }
+
+  found.first()
+}
+
+fn exactly_one(statements: [Statement], keyword: Keyword) -> Statement {
+  claim succeeds == (statements.count(statement => statement.keyword == keyword) == 1)
+
+  at_most_one(statements, keyword)
+    else fail Mistake { line: none, message: "there has to be a line `{keyword.usage}`" }
+}
+
+const name_chars = ascii_set_where(c => c is 'a'..='z' | 'A'..='Z' | '0'..='9' | '_')
+
+// Returns the name that each of these statements defines.
+fn defined_names(statements: [Statement]) -> List<Text> {
+  var names = Set<Text>()
+  for statement in statements {
+    name = statement.words.first() else fail statement.misworded()
+    if not name[0].is_letter() or name.skip(0, name_chars) < name.size {
+      fail statement.mistake("`{name}` has to be a letter, and then letters, digits or _")
+    }
+
+    if names.has(name) { fail statement.mistake("`{name}` is defined twice") }
+    names.add(name)
+  }
+
+  names.keys()
+}
+
+fn Statement.band(self) -> Band {
+  [low_word, "to", high_word, "MHz", ..] = @words else fail @misworded()
+  low = @number(low_word)
+  high = @number(high_word)
+  checks = @optional_count("checks", @words[4..]) else if low == high { 1 } else { default_checks }
+  if not (0.0 < low <= high) {
+    fail @mistake("a band has to go from low to high, above 0 MHz")
+  }
+
+  if low < high and checks < 2 {
+    fail @mistake("it takes 2 checks to cover both ends of a band")
+  }
+
+  Band { low, high, checks }
+}
+
+fn Statement.cable_ohms(self) -> F64 {
+  [word, "ohms"] = @words else fail @misworded()
+  ohms = @number(word)
+  if ohms <= 0.0 { fail @mistake("a cable's impedance has to be above 0 ohms") }
+  ohms
+}
+
+fn Statement.swr_goal(self) -> F64 {
+  ["swr", word] = @words else fail @misworded()
+  swr = @number(word)
+  if swr < 1.0 { fail @mistake("an SWR can't be below 1") }
+  swr
+}
+
+fn Statement.dimension(self) -> Dimension {
+  (name, value, low, high) = match @words {
+    [label, fixed] => (label, @number(fixed), @number(fixed), @number(fixed))
+    [label, start, "from", from, "to", to] => (label, @number(start), @number(from), @number(to))
+    else => fail @misworded()
+  }
+
+  if not (low <= value <= high) { fail @mistake("{value} isn't from {low} to {high}") }
+  Dimension { name, value, low, high }
+}
+
+fn Statement.point(self, dimension_names: [Text]) -> Point {
+  [name, "at", ..] = @words else fail @misworded()
+  coordinates = @words[2..].join(" ")
+  formulas = coordinates.split(',').map(text => formula.parse(text, dimension_names)) catch term {
+    fail @mistake("expected a number or a multiple of a dimension, but found `{term.text}`")
+  }
+
+  [x, y, z] = formulas else fail @misworded()
+  Point { name, x, y, z }
+}
+
+fn Statement.wire(self, point_names: [Text]) -> Wire {
+  [name, "from", from, "to", to, "diameter", thickness, ..] = @words else fail @misworded()
+  diameter = @number(thickness)
+  if diameter < min_diameter {
+    fail @mistake("a diameter has to be at least {min_diameter} mm")
+  }
+
+  Wire {
+    name,
+    from: @index_of(:point, from, point_names),
+    to: @index_of(:point, to, point_names),
+    diameter,
+    segments: @optional_count("segments", @words[7..]),
+  }
+}
+
+fn Statement.feed(self, wire_names: [Text]) -> Feed {
+  [wire, ..] = @words else fail @misworded()
+  Feed {
+    wire: @index_of(:wire, wire, wire_names),
+    segment: @optional_count("segment", @words[1..]),
+  }
+}
+
+pub fn parse(text: Str) -> Description {
+  statements = split_statements(text)
+  dimensions = all_of(statements, :dimension)
+  points = all_of(statements, :point)
+  wires = all_of(statements, :wire)
+  dimension_names = defined_names(dimensions)
+  point_names = defined_names(points)
+  wire_names = defined_names(wires)
+  Description {
+    band: exactly_one(statements, :band).band(),
+    cable_ohms: at_most_one(statements, :cable)?.cable_ohms() else default_cable_ohms,
+    swr_goal: at_most_one(statements, :goal)?.swr_goal() else default_swr_goal,
+    dimensions: dimensions.map(statement => statement.dimension()),
+    points: points.map(statement => statement.point(dimension_names)),
+    wires: wires.map(statement => statement.wire(point_names)),
+    feed: exactly_one(statements, :feed).feed(wire_names),
+  }
+}

@@ -1,0 +1,96 @@
+import vectors
+
+const dipole = """
+  band 160 to 163 MHz  # the remote pickup channels
+  dimension span 880 from 800 to 950
+
+  point left at 0, -span/2, 0
+  point right at 0, span / 2, 10
+  wire rod from left to right diameter 6
+  feed rod
+  """
+
+fn mistake_in(text: Str) -> Text {
+  _ = parse(text) catch mistake { return "{mistake}" }
+  "no mistake"
+}
+
+fn mistake_with(before: Str, after: Str) -> Text { mistake_in(dipole.replace(before, after)) }
+
+test "a description is read, with defaults for what it leaves out" {
+  described = parse(dipole)
+  expect described.band == Band { low: 160.0, high: 163.0, checks: 9 }
+  expect described.cable_ohms == 50.0 and described.swr_goal == 1.5
+  expect described.dimensions == [Dimension { name: "span", value: 880.0, low: 800.0, high: 950.0 }]
+  expect described.points[1].position([900.0]) == vectors.vec3(0.0, 450.0, 10.0)
+  expect described.wires == [Wire { name: "rod", from: 0, to: 1, diameter: 6.0, segments: none }]
+  expect described.feed == Feed { wire: 0, segment: none }
+}
+
+test "every option is read, and lines may come in any order" {
+  described = parse("""
+    feed second segment 2
+    wire first from a to b diameter 2
+    wire second from c to b diameter 1.5 segments 4
+    point a at 0, 0, 0
+    point b at 0, 0, mast
+    point c at 1, 2, 3
+    dimension mast 300
+    goal swr 1.2
+    cable 75 ohms
+    band 450 to 456 MHz checks 4
+    """)
+  expect described.band == Band { low: 450.0, high: 456.0, checks: 4 }
+  expect described.cable_ohms == 75.0 and described.swr_goal == 1.2
+  expect described.dimensions == [Dimension { name: "mast", value: 300.0, low: 300.0, high: 300.0 }]
+  expect described.wires[1] == Wire { name: "second", from: 2, to: 1, diameter: 1.5, segments: 4 }
+  expect described.feed == Feed { wire: 1, segment: 2 }
+}
+
+test "a band of one frequency is checked once" {
+  expect parse(dipole.replace("163", "160")).band.checks == 1
+}
+
+test "there has to be exactly one feed" {
+  expect mistake_with("feed rod", "") == "there has to be a line `feed WIRE [segment NUMBER]`"
+  expect mistake_in("{dipole}\nfeed rod segment 1") == "line 8: there can be only one `feed` line"
+  expect mistake_with("feed rod", "feed rod rod") == "line 7: expected `feed WIRE [segment NUMBER]`"
+  expect mistake_with("feed rod", "feed mast") == "line 7: no wire is named `mast`"
+}
+
+test "a number outside its range is refused" {
+  expect mistake_with("160", "170") == "line 1: a band has to go from low to high, above 0 MHz"
+  expect mistake_with("160", "0") == "line 1: a band has to go from low to high, above 0 MHz"
+  expect mistake_with("163", "nan") == "line 1: `nan` isn't a number of at most a billion"
+  expect mistake_with("MHz", "MHz checks 1")
+    == "line 1: it takes 2 checks to cover both ends of a band"
+  expect mistake_with("880", "799") == "line 2: 799 isn't from 800 to 950"
+  expect mistake_with("diameter 6", "diameter 0")
+    == "line 6: a diameter has to be at least 0.001 mm"
+  expect mistake_with("diameter 6", "diameter 6 segments 0")
+    == "line 6: `0` isn't a whole number from 1 to 100000"
+  expect mistake_in("cable 0 ohms\n{dipole}")
+    == "line 1: a cable's impedance has to be above 0 ohms"
+  expect mistake_in("goal swr 0.9\n{dipole}") == "line 1: an SWR can't be below 1"
+}
+
+test "a mistake in a name or in the wording is refused" {
+  expect mistake_with("wire", "rod")
+    == "line 6: `rod` isn't one of band, cable, goal, dimension, point, wire, feed"
+  expect mistake_with("MHz", "kHz") == "line 1: expected `band LOW to HIGH MHz [checks COUNT]`"
+  expect mistake_with("point right", "point left") == "line 5: `left` is defined twice"
+  expect mistake_with("to right", "to tip") == "line 6: no point is named `tip`"
+  expect mistake_with(", 10", "") == "line 5: expected `point NAME at X, Y, Z`"
+  expect mistake_with("-span/2", "-spam/2")
+    == "line 4: expected a number or a multiple of a dimension, but found `spam/2`"
+  expect mistake_with("dimension span", "dimension half-span")
+    == "line 2: `half-span` has to be a letter, and then letters, digits or _"
+}
+
+test "a damaged description is read or refused" (position: u16, new_byte: u8?) {
+  var bytes = copy dipole.bytes
+  at = Int(position) % bytes.size
+  if new_byte is some(byte) { bytes[at] = byte } else { bytes.truncate(at) }
+  described = parse(bytes.utf8_lossy()) catch _ { return }
+  expect described.feed.wire < described.wires.size
+}
