@@ -178,29 +178,32 @@ fn Statement.wire(self, point_names: [Text]) -> Wire {
   }
 }
 
-fn Statement.feed(self, wire_names: [Text]) -> Feed {
-  [wire, ..] = @words else fail @misworded()
-  Feed {
-    wire: @index_of(:wire, wire, wire_names),
-    segment: @optional_count("segment", @words[1..]),
+fn Statement.feed(self, wire_names: [Text], wires: [Wire]) -> Feed {
+  [name, ..] = @words else fail @misworded()
+  segment = @optional_count("segment", @words[1..])
+  wire = @index_of(:wire, name, wire_names)
+
+  // Otherwise the count would follow the wire's length, and trimming could move the feed.
+  if segment is not none and wires[wire].segments is none {
+    fail @mistake("to feed a segment by its number, say how many segments `{name}` has")
   }
+
+  Feed { wire, segment }
 }
 
 pub fn parse(text: Str) -> Description {
   statements = split_statements(text)
-  dimensions = all_of(statements, :dimension)
-  points = all_of(statements, :point)
-  wires = all_of(statements, :wire)
-  dimension_names = defined_names(dimensions)
-  point_names = defined_names(points)
-  wire_names = defined_names(wires)
+  dimension_names = defined_names(all_of(statements, :dimension))
+  point_names = defined_names(all_of(statements, :point))
+  wire_names = defined_names(all_of(statements, :wire))
+  wires = all_of(statements, :wire).map(statement => statement.wire(point_names))
   Description {
     band: exactly_one(statements, :band).band(),
     cable_ohms: at_most_one(statements, :cable)?.cable_ohms() else default_cable_ohms,
     swr_goal: at_most_one(statements, :goal)?.swr_goal() else default_swr_goal,
-    dimensions: dimensions.map(statement => statement.dimension()),
-    points: points.map(statement => statement.point(dimension_names)),
-    wires: wires.map(statement => statement.wire(point_names)),
-    feed: exactly_one(statements, :feed).feed(wire_names),
+    dimensions: all_of(statements, :dimension).map(statement => statement.dimension()),
+    points: all_of(statements, :point).map(statement => statement.point(dimension_names)),
+    feed: exactly_one(statements, :feed).feed(wire_names, wires),
+    wires,
   }
 }

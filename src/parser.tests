@@ -56,6 +56,8 @@ test "there has to be exactly one feed" {
   expect mistake_in("{dipole}\nfeed rod segment 1") == "line 8: there can be only one `feed` line"
   expect mistake_with("feed rod", "feed rod rod") == "line 7: expected `feed WIRE [segment NUMBER]`"
   expect mistake_with("feed rod", "feed mast") == "line 7: no wire is named `mast`"
+  expect mistake_with("feed rod", "feed rod segment 3")
+    == "line 7: to feed a segment by its number, say how many segments `rod` has"
 }
 
 test "a number outside its range is refused" {

@@ -1,0 +1,151 @@
+// Lays a description out for one set of dimensions, and divides its wires into segments. Only this
+// module can make an Antenna, so the solver never sees a model that breaks the limits below.
+import ./description { Band, Count, Description, Feed, Position, Wire, max_count }
+
+// The speed of light, in meters times MHz.
+const light_speed = 299.792458
+
+// A wire that doesn't give its own count is divided this finely, if it's thin enough.
+const usual_segments_per_wavelength = 40.0
+const usual_min_segments = 3
+
+// Where segments meet: at a described point, or this many segments along a wire.
+pub type Node = point(Size) | along(wire: Size, segments: Size)
+
+pub data End { node: Node, position: Position }
+
+pub data Segment { start: End, end: End, radius: F64, is_feed: Bool }
+
+// A wire as it's cut. Its segments are equally long, and run from its `from` point to its `to`.
+pub data Rod { length: F64, diameter: F64, segments: List<Segment> }
+
+pub type Antenna {
+  pub readonly band: Band,
+  pub readonly rods: List<Rod>,  // One for each wire, in the description's order.
+}
+
+pub type Fault =
+  | too_long(length: F64, limit: F64)
+  | too_short(length: F64, limit: F64)
+  | too_many_segments
+  | no_middle_segment(count: Count)
+  | no_such_segment(count: Count)
+  | no_path_for_current
+
+pub data Refusal { wire: Text, fault: Fault }
+
+Refusal is Shown {
+  fn text(self) -> Text {
+    reason = match @fault {
+      :too_long(length, limit) => "its segments of {length.to_fixed(3)} mm are too long: a tenth of the shortest wavelength is {limit.to_fixed(3)} mm"
+      :too_short(length, limit) => "its segments of {length.to_fixed(3)} mm are too short: twice its diameter is {limit.to_fixed(3)} mm"
+      :too_many_segments => "it takes the model past {max_count} segments"
+      :no_middle_segment(count) =>
+        "none of its {count} segments is in the middle, so say which is the feed"
+      :no_such_segment(count) => "the feed is past its last segment, which is number {count}"
+      :no_path_for_current =>
+        "it's joined to nothing, so it needs at least 2 segments to carry current"
+    }
+
+    "wire {@wire}: {reason}"
+  }
+}
+
+pub fn wavelength(megahertz: F64) -> F64 { light_speed / megahertz * 1000.0 }
+
+fn length_fault(length: F64, diameter: F64, band: Band) -> Fault? {
+  longest = wavelength(band.high) / 10.0
+  shortest = 2.0 * diameter
+  if not (length <= longest) { return :too_long(length, longest) }
+  if not (length >= shortest) { return :too_short(length, shortest) }
+  none
+}
+
+// Returns none if the wire is too many wavelengths long.
+fn usual_count(length: F64, diameter: F64, band: Band, needs_middle: Bool) -> Count? {
+  wanted = try (length / wavelength(band.high) * usual_segments_per_wavelength).ceil()
+    .to_int(0, max_count - 1)
+  var count = max(wanted, usual_min_segments)
+  if needs_middle and count % 2 == 0 { count += 1 }
+  step = if needs_middle { 2 } else { 1 }
+  while count > step
+      and length_fault(length / F64(count), diameter, band) is some(:too_short(_, _)) {
+    count -= step
+  }
+
+  count
+}
+
+// Returns the index of the fed segment, among a wire's `count`.
+fn feed_index(feed: Feed, wire: Wire, count: Count) -> Size {
+  if feed.segment is some(number) {
+    if number > count {
+      fail Refusal { wire: wire.name, fault: :no_such_segment(count) }
+    }
+
+    return number - 1
+  }
+
+  if count % 2 == 0 {
+    fail Refusal { wire: wire.name, fault: :no_middle_segment(count) }
+  }
+
+  count / 2
+}
+
+fn is_joined(described: Description, index: Size) -> Bool {
+  wire = described.wires[index]
+  ends = [wire.from, wire.to]
+  described.wires.count(other => ends.has(other.from) or ends.has(other.to)) > 1
+}
+
+// Returns the boundary that comes after `done` of a wire's `count` segments.
+fn boundary(from: End, to: End, wire: Size, done: Size, count: Count) -> End {
+  if done == 0 { return from }
+  if done == count { return to }
+  End { node: :along(wire, done), position: from.position.mix(to.position, F64(done) / F64(count)) }
+}
+
+fn cut_rod(described: Description, index: Size, positions: [Position]) -> Rod {
+  wire = described.wires[index]
+  from = End { node: :point(wire.from), position: positions[wire.from] }
+  to = End { node: :point(wire.to), position: positions[wire.to] }
+  length = (to.position - from.position).length()
+  is_fed = described.feed.wire == index
+  count = wire.segments
+    else usual_count(length, wire.diameter, described.band, is_fed)
+    else fail Refusal { wire: wire.name, fault: :too_many_segments }
+  if length_fault(length / F64(count), wire.diameter, described.band) is some(fault) {
+    fail Refusal { wire: wire.name, fault }
+  }
+
+  if count == 1 and not is_joined(described, index) {
+    fail Refusal { wire: wire.name, fault: :no_path_for_current }
+  }
+
+  fed: Size? = if is_fed { feed_index(described.feed, wire, count) } else { none }
+  segments = List.filled_by(count, at => Segment {
+    start: boundary(from, to, index, at, count),
+    end: boundary(from, to, index, at + 1, count),
+    radius: wire.diameter / 2.0,
+    is_feed: fed == at,
+  })
+
+  Rod { length, diameter: wire.diameter, segments }
+}
+
+// `values` has a length for each of the description's dimensions.
+pub fn lay_out(described: Description, values: [F64]) -> Antenna {
+  positions = described.points.map(point => point.position(values))
+  var rods = List<Rod>(), total = 0
+  for index, wire in described.wires {
+    rod = cut_rod(described, index, positions)
+    total += rod.segments.size
+    if total > max_count { fail Refusal { wire: wire.name, fault: :too_many_segments } }
+    rods.push(rod)
+  }
+
+  Antenna { band: described.band, rods }
+}
+
+pub fn Antenna.segments(self) -> List<Segment> { @rods.flat_map(rod => rod.segments) }

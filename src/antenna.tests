@@ -1,0 +1,85 @@
+import ./models { dipole, element, meter_band, square_loop }
+import ./parser
+
+fn laid_out(text: Str) -> Antenna {
+  described = parser.parse(text)
+  lay_out(described, described.values())
+}
+
+fn refusal_of(text: Str) -> Text {
+  _ = laid_out(text) catch refusal { return "{refusal}" }
+  "accepted"
+}
+
+fn counts(text: Str) -> List<Int> { laid_out(text).rods.map(rod => rod.segments.size) }
+
+fn feeds(text: Str) -> List<Int> {
+  segments = laid_out(text).segments()
+  List.filled_by(segments.size, at => at).filter(at => segments[at].is_feed)
+}
+
+test "a wire gets 40 segments a wavelength, or an odd count if it's fed" {
+  expect counts(dipole(490.0, "diameter 2") + element("other", 200.0, 490.0, "diameter 2"))
+    == [21, 20]
+  expect counts(dipole(20.0, "diameter 1")) == [3]
+}
+
+test "a thick wire gets as many segments as its thickness allows" {
+  expect counts(dipole(480.0, "diameter 20") + element("other", 200.0, 480.0, "diameter 20"))
+    == [11, 12]
+}
+
+test "segments may be a tenth of the shortest wavelength, and no more" {
+  expect refusal_of(dipole(500.0, "diameter 2 segments 5")) == "accepted"
+  expect refusal_of(dipole(500.1, "diameter 2 segments 5"))
+    == "wire rod: its segments of 100.020 mm are too long: a tenth of the shortest wavelength is 100.000 mm"
+  expect laid_out(
+    dipole(500.0, "diameter 2 segments 5").replace(meter_band, "band 100 to 300 MHz")
+  ) fails Refusal { fault: :too_long(_, _), .. }
+}
+
+test "segments may be twice their diameter, and no less" {
+  expect refusal_of(dipole(500.0, "diameter 10 segments 25")) == "accepted"
+  expect refusal_of(dipole(499.9, "diameter 10 segments 25"))
+    == "wire rod: its segments of 19.996 mm are too short: twice its diameter is 20.000 mm"
+  expect laid_out(dipole(0.0, "diameter 2")) fails Refusal { fault: :too_short(_, _), .. }
+}
+
+test "a wire that's too thick for any count is refused" {
+  expect laid_out(dipole(500.0, "diameter 60")) fails Refusal { fault: :too_long(_, _), .. }
+}
+
+test "a model with no room for its matrix is refused" {
+  expect refusal_of(dipole(1e9, "diameter 2"))
+    == "wire rod: it takes the model past 100000 segments"
+  expect refusal_of(
+    dipole(500.0, "diameter 2") + element("other", 200.0, 1e6, "diameter 2 segments 99980")
+  ) == "wire other: it takes the model past 100000 segments"
+}
+
+test "a lone segment with two free ends is refused" {
+  expect laid_out(dipole(50.0, "diameter 2 segments 1")) fails Refusal {
+    fault: :no_path_for_current,
+    ..,
+  }
+
+  expect refusal_of(square_loop(50.0, "diameter 2 segments 1")) == "accepted"
+}
+
+test "the feed is the segment that was named, or else the middle one" {
+  expect feeds(dipole(500.0, "diameter 2 segments 7")) == [3]
+  eight =
+    element("other", 200.0, 500.0, "diameter 2 segments 6") + dipole(500.0, "diameter 2 segments 8")
+  expect feeds(eight.replace("feed rod", "feed rod segment 1")) == [6]
+  expect feeds(eight.replace("feed rod", "feed rod segment 8")) == [13]
+  expect refusal_of(eight.replace("feed rod", "feed rod segment 9"))
+    == "wire rod: the feed is past its last segment, which is number 8"
+  expect refusal_of(eight)
+    == "wire rod: none of its 8 segments is in the middle, so say which is the feed"
+}
+
+test "a loop stays closed at any size" (extra: u8) {
+  antenna = lay_out(parser.parse(square_loop(250.0, "diameter 2")), [125.0 + F64(extra) * 1.1])
+  ends = antenna.segments().flat_map(segment => [segment.start, segment.end])
+  for end in ends { expect ends.count(other => other == end) == 2 }
+}
