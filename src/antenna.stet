@@ -1,5 +1,6 @@
 // Lays a description out for one set of dimensions, and divides its wires into segments. Only this
 // module can make an Antenna, so the solver never sees a model that breaks the limits below.
+import ./clearance { Tube }
 import ./description { Band, Count, Description, Feed, Position, Wire, max_count }
 
 // The speed of light, in meters times MHz.
@@ -31,6 +32,7 @@ pub type Fault =
   | no_middle_segment(count: Count)
   | no_such_segment(count: Count)
   | no_path_for_current
+  | touches(other: Text)
 
 pub data Refusal { wire: Text, fault: Fault }
 
@@ -45,6 +47,8 @@ Refusal is Shown {
       :no_such_segment(count) => "the feed is past its last segment, which is number {count}"
       :no_path_for_current =>
         "it's joined to nothing, so it needs at least 2 segments to carry current"
+      :touches(other) =>
+        "it touches {other}, and wires may only meet at an end point that both name"
     }
 
     "wire {@wire}: {reason}"
@@ -134,6 +138,21 @@ fn cut_rod(described: Description, index: Size, positions: [Position]) -> Rod {
   Rod { length, diameter: wire.diameter, segments }
 }
 
+fn check_clearance(wires: [Wire], rods: [Rod], positions: [Position]) {
+  tubes = List.filled_by(wires.size, at => Tube {
+    ends: [positions[wires[at].from], positions[wires[at].to]],
+    joints: [wires[at].from, wires[at].to],
+    radius: rods[at].diameter / 2.0,
+    segment_length: rods[at].length / F64(rods[at].segments.size),
+  })
+
+  for at, tube in tubes {
+    if tubes[..at].find_where(earlier => tube.touches(earlier)) is some(other) {
+      fail Refusal { wire: wires[at].name, fault: :touches(wires[other].name) }
+    }
+  }
+}
+
 // `values` has a length for each of the description's dimensions.
 pub fn lay_out(described: Description, values: [F64]) -> Antenna {
   positions = described.points.map(point => point.position(values))
@@ -145,6 +164,7 @@ pub fn lay_out(described: Description, values: [F64]) -> Antenna {
     rods.push(rod)
   }
 
+  check_clearance(described.wires, rods, positions)
   Antenna { band: described.band, rods }
 }
 

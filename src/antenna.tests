@@ -83,3 +83,10 @@ test "a loop stays closed at any size" (extra: u8) {
   ends = antenna.segments().flat_map(segment => [segment.start, segment.end])
   for end in ends { expect ends.count(other => other == end) == 2 }
 }
+
+test "wires that touch without a joint are refused" {
+  expect refusal_of(dipole(500.0, "diameter 2") + element("other", 1.5, 400.0, "diameter 2"))
+    == "wire other: it touches rod, and wires may only meet at an end point that both name"
+  expect refusal_of(dipole(500.0, "diameter 2") + element("other", 2.5, 400.0, "diameter 2"))
+    == "accepted"
+}
