@@ -169,3 +169,8 @@ pub fn lay_out(described: Description, values: [F64]) -> Antenna {
 }
 
 pub fn Antenna.segments(self) -> List<Segment> { @rods.flat_map(rod => rod.segments) }
+
+pub fn Segment.axis(self) -> Position { @end.position - @start.position }
+
+// Returns the point that's this fraction of the way from the segment's start to its end.
+pub fn Segment.at(self, fraction: F64) -> Position { @start.position + @axis() * fraction }
