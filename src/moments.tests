@@ -1,0 +1,102 @@
+import ./models { dipole, element, meter_band, square_loop }
+import ./parser
+
+fn solved(text: Str) -> Solution {
+  described = parser.parse(text)
+  Model.new(antenna.lay_out(described, described.values())).solve(described.band.high)
+}
+
+fn ohms(text: Str) -> Complex { solved(text).impedance }
+
+fn is_within(percent: F64, found: F64, expected: F64) -> Bool {
+  found.is_near(expected, expected.abs() * percent / 100.0)
+}
+
+test "a half-wave dipole agrees with the first example in NEC-2's manual" {
+  expect (ohms(dipole(500.0, "diameter 2")) - Complex { re: 82.7, im: 46.3 }).abs() < 1.5
+}
+
+test "a short dipole has the textbook's resistance, and is a capacitor" {
+  impedance = ohms(dipole(20.0, "diameter 0.001 segments 41"))
+  expect is_within(5.0, impedance.re, 20.0 * (pi * 0.02).powi(2))
+  expect is_within(5.0, impedance.im, -120.0 * ((10.0 / 0.0005).ln() - 1.0) / (pi * 0.02).tan())
+}
+
+test "a small loop has the textbook's resistance and inductance" {
+  impedance = ohms(square_loop(5.0, "diameter 0.02"))
+  expect is_within(1.0, impedance.re, 31_171.0 * 0.005.powi(4))
+  expect is_within(1.0, impedance.im, 4.0 * space_ohms * 0.005 * ((5.0 / 0.01).ln() - 0.774))
+}
+
+// Two wires along y that are joined at both ends, and fed in the middle of the one named `fed`.
+fn hairpin(length: F64, spacing: F64, fed: Str) -> Text {
+  """
+    {meter_band}
+    {element("near", 0.0, length, "diameter 0.2")}
+    {element("far", spacing, length, "diameter 0.2")}
+    wire left from near_left to far_left diameter 0.2
+    wire right from near_right to far_right diameter 0.2
+    feed {fed}
+    """
+}
+
+test "a shorted pair of wires is a transmission line" {
+  line_ohms = space_ohms / pi * (2.0 / 0.2).acosh()
+  expect is_within(3.0, ohms(hairpin(125.0, 2.0, "left")).im, line_ohms * (tau * 0.125).tan())
+}
+
+test "a folded dipole has four times a dipole's resistance" {
+  // A wire that's as thick as the pair, in effect, has the geometric mean of radius and spacing.
+  plain = ohms(dipole(480.0, "diameter {2.0 * (0.1 * 2.0).sqrt()}"))
+  expect is_within(3.0, ohms(hairpin(480.0, 2.0, "near")).re, 4.0 * plain.re)
+}
+
+test "a wire is the same when it's turned, and described in pieces that run either way" {
+  pieces = """
+    {meter_band}
+    point a at 1000, 0, 0
+    point b at 1040, 60, 120
+    point c at 1080, 120, 240
+    point d at 1120, 180, 360
+    wire first from {each("a to b", "b to a")} diameter 2 segments 5
+    wire second from {each("b to c", "c to b")} diameter 2 segments 5
+    wire third from {each("c to d", "d to c")} diameter 2 segments 5
+    feed second
+    """
+  expect (ohms(pieces) - ohms(dipole(420.0, "diameter 2 segments 15"))).abs() < 1e-3
+}
+
+test "two antennas hear each other equally" {
+  pair = """
+    {dipole(480.0, "diameter 2 segments 11")}
+    point a at 150, -100, -80
+    point b at 220, 250, 60
+    wire other from a to b diameter 5 segments 7
+    """
+  heard_by_other = solved(pair).currents[11 + 1].at(0.5)
+  heard_by_rod = solved(pair.replace("feed rod", "feed other segment 2")).currents[5].at(0.5)
+  expect (heard_by_other - heard_by_rod).abs() < 1e-9 * heard_by_rod.abs()
+}
+
+test "current is shared out at a joint, and is zero at a free end" {
+  currents = solved("""
+    {meter_band}
+    point hub at 0, 0, 0
+    point top at 0, 0, 240
+    point east at 200, 0, -150
+    point west at -200, 0, -150
+    wire east from east to hub diameter 2 segments 6
+    wire whip from hub to top diameter 2 segments 6
+    wire west from hub to west diameter 2 segments 6
+    feed whip segment 1
+    """).currents
+  whip = currents[6].at_start
+  expect whip.abs() > 0.01
+  expect (currents[5].at_end - whip / 2.0).abs() < 1e-6
+  expect (currents[12].at_start + whip / 2.0).abs() < 1e-6
+  expect [currents[0].at_start, currents[11].at_end, currents[17].at_end] == [Complex {}; 3]
+}
+
+test "an antenna that's too small to radiate is refused" {
+  expect solved(square_loop(0.1, "diameter 0.001")) fails NoSolution { .. }
+}
