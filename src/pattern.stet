@@ -1,0 +1,30 @@
+// How well a solved antenna hears in each direction, which is just how well it would send there.
+import math { pi }
+import vectors { Vec3, vec3 }
+import ./complex { Complex }
+import ./coupling { gauss_2 }
+import ./moments { Solution, space_ohms }
+
+pub const forward = vec3(1.0, 0.0, 0.0)
+
+// Returns the gain toward a unit vector, as a ratio of power to an isotropic antenna's. It's for a
+// wave of the polarization that suits the antenna best, and leaves out the loss to mismatch.
+pub fn gain(solution: Solution, toward: Vec3<F64>) -> F64 {
+  k = moments.wavenumber(solution.megahertz)
+  var in_phase = Vec3.zero<F64>(), quadrature = Vec3.zero<F64>()
+  for current in solution.currents {
+    for fraction in gauss_2 {
+      lead = Complex.of_phase(k * toward.dot(current.segment.at(fraction)))
+      amperes = current.at(fraction) * lead / 2.0
+      in_phase += current.segment.axis() * amperes.re
+      quadrature += current.segment.axis() * amperes.im
+    }
+  }
+
+  // Only current that flows across the line of sight radiates along it.
+  across = in_phase.cross(toward).length_squared() + quadrature.cross(toward).length_squared()
+  watts_fed = solution.impedance.re / solution.impedance.abs_squared() / 2.0
+  space_ohms * k * k * across / (8.0 * pi * watts_fed)
+}
+
+pub fn decibels(power_ratio: F64) -> F64 { 10.0 * power_ratio.log10() }

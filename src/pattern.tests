@@ -1,0 +1,63 @@
+import math { tau }
+import random
+import ./antenna
+import ./models { dipole, element, meter_band }
+import ./parser
+
+fn solved(text: Str) -> Solution {
+  described = parser.parse(text)
+  moments.Model.new(antenna.lay_out(described, described.values())).solve(described.band.high)
+}
+
+test "a thin half-wave dipole has the textbook's pattern" {
+  solution = solved(dipole(500.0, "diameter 0.001"))
+  expect decibels(gain(solution, forward)).is_near(2.15, 0.02)
+  expect gain(solution, vec3(0.0, 1.0, 0.0)) == 0.0
+
+  from_wire = F64(each(15, 30, 45, 60, 120)).to_radians()
+  textbook = 1.641 * ((pi / 2.0 * from_wire.cos()).cos() / from_wire.sin()).powi(2)
+  expect gain(solution, vec3(0.0, from_wire.cos(), from_wire.sin())).is_near(textbook, 0.01)
+}
+
+// The designs in Viezbicke's "Yagi Antenna Design" (NBS Technical Note 688), whose gains over a
+// dipole were measured to within half a decibel.
+test "Yagis have the gains that the National Bureau of Standards measured" {
+  (reflector, spacing, directors, measured) = each(
+    (482.0, 200.0, [442.0][..], 7.1),
+    (482.0, 200.0, [428.0, 424.0, 428.0][..], 9.2),
+    (482.0, 250.0, [428.0, 420.0, 420.0, 428.0][..], 10.2),
+  )
+  var yagi = dipole(460.0, "diameter 8.5") + element("back", -200.0, reflector, "diameter 8.5")
+  for at, length in directors {
+    yagi += element("director{at}", spacing * F64(at + 1), length, "diameter 8.5")
+  }
+
+  expect (decibels(gain(solved(yagi), forward)) - 2.15).is_near(measured, 0.5)
+}
+
+// The directions spiral evenly over the sphere.
+fn mean_gain(solution: Solution) -> F64 {
+  count = 400
+  gains = List.filled_by(count, at => {
+    z = 1.0 - (2.0 * F64(at) + 1.0) / F64(count)
+    turn = F64(at) * tau * (5.0.sqrt() - 1.0) / 2.0
+    gain(solution, vec3(turn.cos() * (1.0 - z * z).sqrt(), turn.sin() * (1.0 - z * z).sqrt(), z))
+  })
+
+  gains.sum() / F64(count)
+}
+
+test "any tangle of wires radiates all the power that it's fed" (seed: u8) {
+  var rng = random.new(seed), text = "{meter_band}\nfeed w0\n"
+  for at in 0..5 {
+    text += "point p{at} at {rng.below(280)}, {rng.below(280)}, {rng.below(280)}\n"
+  }
+
+  for at in 0..4 {
+    other = (at + 1 + rng.below(4)) % 5
+    text += "wire w{at} from p{at} to p{other} diameter {1 + rng.below(3)} segments 5\n"
+  }
+
+  solution = solved(text) catch antenna.Refusal(_) { return }
+  expect mean_gain(solution).is_near(1.0, 0.002)
+}
