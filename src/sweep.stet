@@ -1,0 +1,78 @@
+// Checks an antenna across its band, and judges it by the frequency where it does worst.
+import parallel
+import ./antenna { Antenna }
+import ./complex { Complex }
+import ./description { Band }
+import ./moments { Model }
+import ./pattern
+
+// Gains and losses are ratios of power. `delivered` is the share that mismatch leaves.
+pub data Reading {
+  megahertz: F64,
+  impedance: Complex,
+  swr: F64,
+  delivered: F64,
+  forward_gain: F64,
+  backward_gain: F64,
+} where swr > 0.0 and forward_gain * delivered >= 0.0
+
+// The forward gain that reaches the cable.
+pub fn Reading.net_gain(self) -> F64 { @forward_gain * @delivered }
+
+pub type Sweep {
+  pub readonly readings: List<Reading>,
+  pub readonly worst_match: Reading,
+  pub readonly weakest: Reading,
+}
+
+// Returns the frequencies to check, which are evenly spaced from one end of the band to the other.
+pub fn frequencies(band: Band) -> List<F64> {
+  last = band.checks - 1
+  List.filled_by(band.checks, at => {
+    if at == last { return band.high }
+    band.low + (band.high - band.low) * F64(at) / F64(last)
+  })
+}
+
+// This is (1 + r) / (1 - r), where r is the size of the reflection, in a form that stays accurate
+// when nearly everything is reflected.
+fn standing_wave_ratio(impedance: Complex, cable_ohms: F64) -> F64 {
+  cable = Complex { re: cable_ohms }
+  ((impedance + cable).abs() + (impedance - cable).abs()).powi(2)
+    / (4.0 * impedance.re * cable_ohms)
+}
+
+fn delivered_share(impedance: Complex, cable_ohms: F64) -> F64 {
+  4.0 * impedance.re * cable_ohms / (impedance + Complex { re: cable_ohms }).abs_squared()
+}
+
+fn take_reading(model: Model, megahertz: F64, cable_ohms: F64) -> Reading {
+  solution = model.solve(megahertz)
+  Reading {
+    megahertz,
+    impedance: solution.impedance,
+    swr: standing_wave_ratio(solution.impedance, cable_ohms),
+    delivered: delivered_share(solution.impedance, cable_ohms),
+    forward_gain: pattern.gain(solution, pattern.forward),
+    backward_gain: pattern.gain(solution, -pattern.forward),
+  }
+}
+
+fn judge(take readings: List<Reading>) -> Sweep {
+  require readings.size > 0
+
+  var worst_match = readings[0], weakest = readings[0]
+  for reading in readings {
+    if reading.swr > worst_match.swr { worst_match = reading }
+    if reading.net_gain() < weakest.net_gain() { weakest = reading }
+  }
+
+  Sweep { readings, worst_match, weakest }
+}
+
+pub fn across_band(built: Antenna, cable_ohms: F64) -> Sweep {
+  model = Model.new(built)
+  judge(
+    parallel.map(frequencies(built.band), megahertz => take_reading(model, megahertz, cable_ohms))
+  )
+}
