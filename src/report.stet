@@ -1,0 +1,97 @@
+// The sections of the printed report. Each is a heading and some lines, and ends with a newline.
+import unicode
+import ./antenna { Antenna }
+import ./complex { Complex }
+import ./description { Description, Position }
+import ./pattern
+import ./sweep { Sweep }
+
+// Never gives "-0.0".
+fn fixed(number: F64, places: u8) -> Text {
+  text = number.to_fixed(places)
+  if text.trim_chars(zero_chars).is_empty() { text.trim_prefix("-") } else { text }
+}
+
+const zero_chars = ascii_set("-0.")
+
+// Anything fainter is rounding error in a perfect null.
+const faintest_decibels = -99.0
+
+fn decibels(power_ratio: F64) -> Text {
+  level = pattern.decibels(power_ratio)
+  if level < faintest_decibels { "null" } else { fixed(level, 2) }
+}
+
+fn ohms(impedance: Complex) -> Text {
+  "{fixed(impedance.re, 1)} {if impedance.im < 0.0 { "-" } else { "+" }} j{fixed(impedance.im.abs(), 1)}"
+}
+
+fn place(name: Str, position: Position) -> Text {
+  "{name} ({fixed(position.x, 1)}, {fixed(position.y, 1)}, {fixed(position.z, 1)})"
+}
+
+fn feed_line(described: Description, built: Antenna) -> Text {
+  wire = described.wires[described.feed.wire]
+  rod = built.rods[described.feed.wire]
+  index = rod.segments.find_where(segment => segment.is_feed) else panic("an Antenna has a feed")
+  distance = rod.length * (F64(index) + 0.5) / F64(rod.segments.size)
+  start = described.points[wire.from].name
+  "Feed: break {wire.name} {fixed(distance, 1)} mm from {start}, in segment {index + 1}.\n"
+}
+
+fn joint_lines(described: Description) -> Text {
+  var lines = ""
+  for index, point in described.points {
+    names =
+      described.wires.filter(wire => wire.from == index or wire.to == index).map(wire => wire.name)
+    if names.size > 1 { lines += "Join at {point.name}: {names.join(", ")}.\n" }
+  }
+
+  lines
+}
+
+pub fn cutting_list(described: Description, built: Antenna) -> Text {
+  var rows: List<List<Text>> = [["Wire", "Length", "Diameter", "Segments", "From", "To"]]
+  for index, wire in described.wires {
+    rod = built.rods[index]
+    rows.push([
+      wire.name,
+      fixed(rod.length, 1),
+      "{rod.diameter}",
+      "{rod.segments.size}",
+      place(described.points[wire.from].name, rod.segments[0].start.position),
+      place(described.points[wire.to].name, rod.segments[rod.segments.size - 1].end.position),
+    ])
+  }
+
+  table = unicode.format_table(rows, [:left, :right, :right, :right])
+  "CUTTING LIST (mm)\n{table}{feed_line(described, built)}{joint_lines(described)}"
+}
+
+pub fn mismatch(described: Description, swept: Sweep) -> Text {
+  var rows: List<List<Text>> = [["MHz", "Impedance", "SWR", "Loss dB", "Forward dBi", "Back dBi"]]
+  for reading in swept.readings {
+    rows.push([
+      fixed(reading.megahertz, 3),
+      ohms(reading.impedance),
+      fixed(reading.swr, 2),
+      decibels(1.0 / reading.delivered),
+      decibels(reading.forward_gain),
+      decibels(reading.backward_gain),
+    ])
+  }
+
+  table = unicode.format_table(rows, [unicode.Align.right; 6])
+  worst = swept.worst_match
+  verdict = if worst.swr <= described.swr_goal { "meets" } else { "misses" }
+  """
+    MISMATCH TO {described.cable_ohms} OHM CABLE
+    {table}Worst SWR: {fixed(worst.swr, 2)} at {fixed(worst.megahertz, 3)} MHz, which {verdict} the goal of {described.swr_goal}.
+    Least forward gain, after the loss: {decibels(swept.weakest.net_gain())} dBi at {fixed(swept.weakest.megahertz, 3)} MHz.
+
+    """
+}
+
+expect fixed(-0.004, 2) == "0.00" and fixed(-0.006, 2) == "-0.01" and fixed(-10.0, 1) == "-10.0"
+expect ohms(Complex { re: 50.0, im: -3.26 }) == "50.0 - j3.3"
+expect decibels(100.0) == "20.00" and decibels(0.0) == "null"
