@@ -34,6 +34,8 @@ pub data Description {
 
 pub fn Description.values(self) -> List<F64> { @dimensions.map(dimension => dimension.value) }
 
+pub fn Band.middle(self) -> F64 { (@low + @high) / 2.0 }
+
 pub fn Point.position(self, values: [F64]) -> Position {
   vectors.vec3(@x.value(values), @y.value(values), @z.value(values))
 }

@@ -3,6 +3,7 @@ import cli
 import io
 import system
 import ./antenna
+import ./moments
 import ./parser
 import ./report
 import ./sweep
@@ -26,7 +27,12 @@ fn solve(text: Str) -> Text {
   described = parser.parse(text)
   built = antenna.lay_out(described, described.values())
   swept = sweep.across_band(built, described.cable_ohms)
-  [report.cutting_list(described, built), report.mismatch(described, swept)].join("\n")
+  mid_band = moments.Model.new(built).solve(described.band.middle())
+  [
+    report.cutting_list(described, built),
+    report.patterns(mid_band),
+    report.mismatch(described, swept),
+  ].join("\n")
 }
 
 fn stop(exit: Exit, message: Str) -> u8 {

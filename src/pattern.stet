@@ -6,6 +6,8 @@ import ./coupling { gauss_2 }
 import ./moments { Solution, space_ohms }
 
 pub const forward = vec3(1.0, 0.0, 0.0)
+pub const left = vec3(0.0, 1.0, 0.0)
+pub const up = vec3(0.0, 0.0, 1.0)
 
 // Returns the gain toward a unit vector, as a ratio of power to an isotropic antenna's. It's for a
 // wave of the polarization that suits the antenna best, and leaves out the loss to mismatch.
@@ -25,6 +27,14 @@ pub fn gain(solution: Solution, toward: Vec3<F64>) -> F64 {
   across = in_phase.cross(toward).length_squared() + quadrature.cross(toward).length_squared()
   watts_fed = solution.impedance.re / solution.impedance.abs_squared() / 2.0
   space_ohms * k * k * across / (8.0 * pi * watts_fed)
+}
+
+// Returns the gain at each whole degree of a circle that starts forward, and turns toward `side`.
+pub fn around(solution: Solution, side: Vec3<F64>) -> List<F64> {
+  List.filled_by(360, degrees => {
+    angle = F64(degrees).to_radians()
+    gain(solution, forward * angle.cos() + side * angle.sin())
+  })
 }
 
 pub fn decibels(power_ratio: F64) -> F64 { 10.0 * power_ratio.log10() }

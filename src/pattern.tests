@@ -35,6 +35,25 @@ test "Yagis have the gains that the National Bureau of Standards measured" {
   expect (decibels(gain(solved(yagi), forward)) - 2.15).is_near(measured, 0.5)
 }
 
+test "a reflector on the right, or below, turns the pattern to the left, or up" {
+  (side, a, b) =
+    each((left, "-250, -150, 0", "250, -150, 0"), (up, "-250, 0, -150", "250, 0, -150"))
+  gains = around(
+    solved("""
+      {meter_band}
+      point a at {a}
+      point b at {b}
+      point c at -235, 0, 0
+      point d at 235, 0, 0
+      wire reflector from a to b diameter 4
+      wire rod from c to d diameter 4
+      feed rod
+      """),
+    side,
+  )
+  expect gains[90] > 4.0 * gains[270]
+}
+
 // The directions spiral evenly over the sphere.
 fn mean_gain(solution: Solution) -> F64 {
   count = 400

@@ -3,7 +3,9 @@ import unicode
 import ./antenna { Antenna }
 import ./complex { Complex }
 import ./description { Description, Position }
+import ./moments { Solution }
 import ./pattern
+import ./polar
 import ./sweep { Sweep }
 
 // Never gives "-0.0".
@@ -92,6 +94,50 @@ pub fn mismatch(described: Description, swept: Sweep) -> Text {
     """
 }
 
+// Two polar plots side by side, to one scale.
+fn pattern_plots(horizontal: [F64], vertical: [F64]) -> Text {
+  var peak = 1.0  // The outer ring is never below 0 dBi.
+  for gain in horizontal + vertical { peak = max(peak, gain) }
+  top = pattern.decibels(peak).ceil()
+  from_above = polar.plot(horizontal.map(pattern.decibels), top)
+  from_side = polar.plot(vertical.map(pattern.decibels), top)
+  var rows: List<List<Text>> = [["Horizontal (+y is at the top)", "Vertical (+z is at the top)"]]
+  for at, line in from_above { rows.push([line, from_side[at].trim_end()]) }
+  """
+    {unicode.format_table(rows, [])}Forward (+x) is to the right. The outer ring is {top} dBi, and rings are {polar.decibels_per_ring} dB apart.
+
+    """
+}
+
+// Each row has an angle on one side of forward, and the same angle on the other.
+fn pattern_table(horizontal: [F64], vertical: [F64]) -> Text {
+  var rows: List<List<Text>> = [["Degrees", "Left dBi", "Right dBi", "Up dBi", "Down dBi"]]
+  for degrees in 0..=180 by 15 {
+    mirrored = (360 - degrees) % 360
+    gains = [horizontal[degrees], horizontal[mirrored], vertical[degrees], vertical[mirrored]]
+    rows.push(["{degrees}"] + gains.map(decibels))
+  }
+
+  unicode.format_table(rows, [unicode.Align.right; 5])
+}
+
+pub fn patterns(solution: Solution) -> Text {
+  horizontal = pattern.around(solution, pattern.left)
+  vertical = pattern.around(solution, pattern.up)
+  """
+    RECEPTION PATTERNS AT {fixed(solution.megahertz, 3)} MHz
+    {pattern_plots(horizontal, vertical)}
+    {pattern_table(horizontal, vertical)}
+    """
+}
+
 expect fixed(-0.004, 2) == "0.00" and fixed(-0.006, 2) == "-0.01" and fixed(-10.0, 1) == "-10.0"
 expect ohms(Complex { re: 50.0, im: -3.26 }) == "50.0 - j3.3"
 expect decibels(100.0) == "20.00" and decibels(0.0) == "null"
+
+test "each side of a pattern has its own column" {
+  horizontal = List.filled_by(360, degrees => if degrees < 180 { 10.0 } else { 100.0 })
+  vertical = horizontal.map(gain => 1.0 / gain)
+  row = pattern_table(horizontal, vertical).lines()[2].words().list()
+  expect row == ["15", "10.00", "20.00", "-10.00", "-20.00"]
+}

@@ -7,6 +7,44 @@ Feed: break middle 15.0 mm from a, in segment 1.
 Join at a: west, middle.
 Join at b: middle, east.
 
+RECEPTION PATTERNS AT 161.500 MHz
+Horizontal (+y is at the top)          Vertical (+z is at the top)
+               .  .  .                               *********
+         .  .           .  .                    ******       ******
+      .                       .              .***                 ***.
+    .   ****** .  .  . ******   .          .**        .  .  .        **.
+  .  ****   .****   ****.   ****         .**       .           .       **
+   **     .     ** **     .     **.      **      .               .      **
+ .**    .      . *** .      .    **.    **     .      .  .  .      .     **
+.**   .                       .    *.  .*    .                       .    *.
+ *           .         .           *    *           .         .           *
+.*    .     .     +     .     .    *.  .*    .     .     +     .     .    *.
+ *           .                     *    *           .                     *
+.**   .                .      .    *.  .*    .                .      .    *.
+ .**    .      . *** .      .    **.    **     .      .  .  .      .     **
+   **     .     ** **     .     **.      **      .               .      **
+  .  ****   .****   ****.   ****         .**       .           .       **
+    .   ****** .  .  . ******   .          .**        .  .  .        **.
+      .                       .              .***                 ***.
+         .  .           .  .                    ******       ******
+               .  .  .                               *********
+Forward (+x) is to the right. The outer ring is 3 dBi, and rings are 10 dB apart.
+
+Degrees  Left dBi  Right dBi  Up dBi  Down dBi
+      0      2.10       2.10    2.10      2.10
+     15      1.67       1.67    2.10      2.10
+     30      0.40       0.40    2.10      2.10
+     45     -1.80      -1.80    2.10      2.10
+     60     -5.19      -5.19    2.10      2.10
+     75    -10.69     -10.69    2.10      2.10
+     90    -18.21     -18.21    2.10      2.10
+    105    -10.56     -10.56    2.10      2.10
+    120     -5.14      -5.14    2.09      2.09
+    135     -1.80      -1.80    2.08      2.08
+    150      0.38       0.38    2.07      2.07
+    165      1.65       1.65    2.07      2.07
+    180      2.06       2.06    2.06      2.06
+
 MISMATCH TO 75 OHM CABLE
     MHz     Impedance   SWR  Loss dB  Forward dBi  Back dBi
 160.000  65.2 - j17.3  1.33     0.09         2.09      2.06
