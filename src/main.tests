@@ -39,3 +39,22 @@ test "a missing file or a wrong command exits with 2" with scenarios {
     expect run_command("vee").exit_code == 2
   })
 }
+
+// The feed's current is 1 volt over the 67.0 - j8.0 ohms in the report.
+test "--currents lists every segment, and marks the feed" with scenarios {
+  with_tool(() => {
+    expect run_command("solve vee --currents").stdout.contains("""
+      CURRENTS AT 161.500 MHz, FOR 1 VOLT AT THE FEED
+      Wire    Segment      mA  Phase
+      west          1   3.039    2.0
+      west          2   8.310    2.7
+      west          3  12.054    3.9
+      west          4  14.190    5.7
+      middle        1  14.819    6.8  feed
+      east          1  14.190    5.7
+      east          2  12.054    3.9
+      east          3   8.310    2.7
+      east          4   3.039    2.0
+      """)
+  })
+}
