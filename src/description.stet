@@ -39,3 +39,7 @@ pub fn Band.middle(self) -> F64 { (@low + @high) / 2.0 }
 pub fn Point.position(self, values: [F64]) -> Position {
   vectors.vec3(@x.value(values), @y.value(values), @z.value(values))
 }
+
+pub fn Point.mentions(self, dimension: Size) -> Bool {
+  @x.mentions(dimension) or @y.mentions(dimension) or @z.mentions(dimension)
+}

@@ -2,13 +2,12 @@
 import cli
 import io
 import system
-import ./antenna
-import ./moments
+import ./design
 import ./parser
 import ./report
-import ./sweep
+import ./trim
 
-// Solves the currents on a wire antenna. README.md says how to describe one.
+// Solves the currents on a wire antenna, and trims it. README.md says how to describe one.
 data Options {
   currents: Bool,  // also list the current on every segment
   command: Command,
@@ -16,6 +15,7 @@ data Options {
 
 type Command =
   | solve(file: cli.File)  // report on the antenna as it's described
+  | trim(file: cli.File)   // adjust its dimensions for match and gain, and report on the result
 
 Options is cli.Cli { command as "COMMAND" }
 
@@ -24,18 +24,21 @@ table Exit    | code: u8 {
   refused     | 1
   unreadable  | 2
   output_lost | 3
+  goal_missed | 4
 }
 
-fn solve(text: Str, lists_currents: Bool) -> Text {
+fn run(options: Options, text: Str) -> (Text, Exit) {
   described = parser.parse(text)
-  built = antenna.lay_out(described, described.values())
-  swept = sweep.across_band(built, described.cable_ohms)
-  mid_band = moments.Model.new(built).solve(described.band.middle())
-  var sections: List<Text> = [report.cutting_list(described, built)]
-  if lists_currents { sections.push(report.currents(described, built, mid_band)) }
-  sections.push(report.patterns(mid_band))
-  sections.push(report.mismatch(described, swept))
-  sections.join("\n")
+  start = design.assess(described, described.values())
+  match options.command {
+    :solve(_) => (report.on_design(described, start, options.currents), :done)
+    :trim(_) => {
+      best = trim.improve(described, start)
+      changes = report.trimming(described, start, best)
+      output = "{changes}\n{report.on_design(described, best, options.currents)}"
+      (output, if best.meets(described.swr_goal) { :done } else { :goal_missed })
+    }
+  }
 }
 
 fn stop(exit: Exit, message: Str) -> u8 {
@@ -44,9 +47,13 @@ fn stop(exit: Exit, message: Str) -> u8 {
 
 fn main() -> u8 {
   options = cli.read<Options>("antenna") catch e { return cli.report(e) }
-  :solve(file) = options.command
+  :solve(file) | :trim(file) = options.command
   text = io.read_text(file.path()) catch e { return stop(:unreadable, "{e}") }
-  output = solve(text, options.currents) catch e { return stop(:refused, "{file.text()}: {e}") }
+  (output, exit) = run(options, text) catch e { return stop(:refused, "{file.text()}: {e}") }
   io.with_stdout(add => add(output)) catch e { return stop(:output_lost, "output was lost: {e}") }
-  Exit.done.code
+  if exit is :goal_missed {
+    return stop(exit, "no design was found that meets the SWR goal")
+  }
+
+  exit.code
 }

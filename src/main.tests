@@ -58,3 +58,30 @@ test "--currents lists every segment, and marks the feed" with scenarios {
       """)
   })
 }
+
+test "trim reports on the very antenna whose dimensions it prints" with scenarios {
+  with_tool(() => {
+    write_file("short", vee.replace("arm 420", "arm 350"))
+    write_file("cut", vee.replace("arm 420", "arm 425"))
+    changes = """
+      TRIMMING
+                                Before  After
+      arm (mm)                     350    425
+      Worst SWR                  12.53   1.20
+      Least forward gain (dBi)   -3.64   2.08
+      """
+    report = run_command("solve cut").stdout
+    expect run_command("trim short") == CommandResult { stdout: "{changes}\n\n{report}" }
+  })
+}
+
+test "trim exits with 4 if it misses the goal, and still prints its best" with scenarios {
+  with_tool(() => {
+    write_file("short", vee.replace("420 from 300 to 500", "350 from 300 to 380"))
+    result = run_command("trim short")
+    expect result.exit_code == 4
+    expect result.stderr == "antenna: no design was found that meets the SWR goal\n"
+    expect result.stdout.contains(" 380  at the end of its range\n")
+    expect result.stdout.contains("which misses the goal of 1.5.")
+  })
+}

@@ -3,6 +3,7 @@ import unicode
 import ./antenna { Antenna }
 import ./complex { Complex }
 import ./description { Description, Position }
+import ./design { Design }
 import ./moments { Solution }
 import ./pattern
 import ./polar
@@ -52,7 +53,7 @@ fn joint_lines(described: Description) -> Text {
   lines
 }
 
-pub fn cutting_list(described: Description, built: Antenna) -> Text {
+fn cutting_list(described: Description, built: Antenna) -> Text {
   var rows: List<List<Text>> = [["Wire", "Length", "Diameter", "Segments", "From", "To"]]
   for index, wire in described.wires {
     rod = built.rods[index]
@@ -70,7 +71,7 @@ pub fn cutting_list(described: Description, built: Antenna) -> Text {
   "CUTTING LIST (mm)\n{table}{feed_line(described, built)}{joint_lines(described)}"
 }
 
-pub fn mismatch(described: Description, swept: Sweep) -> Text {
+fn mismatch(described: Description, swept: Sweep) -> Text {
   var rows: List<List<Text>> = [["MHz", "Impedance", "SWR", "Loss dB", "Forward dBi", "Back dBi"]]
   for reading in swept.readings {
     rows.push([
@@ -96,7 +97,7 @@ pub fn mismatch(described: Description, swept: Sweep) -> Text {
 
 // Lists the current in the middle of each segment, flowing from its wire's first point to its
 // second.
-pub fn currents(described: Description, built: Antenna, solution: Solution) -> Text {
+fn currents(described: Description, built: Antenna, solution: Solution) -> Text {
   var rows: List<List<Text>> = [["Wire", "Segment", "mA", "Phase"]], listed = 0
   for index, rod in built.rods {
     for at, current in solution.currents[listed..listed + rod.segments.size] {
@@ -145,7 +146,7 @@ fn pattern_table(horizontal: [F64], vertical: [F64]) -> Text {
   unicode.format_table(rows, [unicode.Align.right; 5])
 }
 
-pub fn patterns(solution: Solution) -> Text {
+fn patterns(solution: Solution) -> Text {
   horizontal = pattern.around(solution, pattern.left)
   vertical = pattern.around(solution, pattern.up)
   """
@@ -153,6 +154,33 @@ pub fn patterns(solution: Solution) -> Text {
     {pattern_plots(horizontal, vertical)}
     {pattern_table(horizontal, vertical)}
     """
+}
+
+pub fn trimming(described: Description, before: Design, after: Design) -> Text {
+  var rows: List<List<Text>> = [["", "Before", "After"]]
+  for at, dimension in described.dimensions {
+    value = after.values[at]
+    var row: List<Text> = ["{dimension.name} (mm)", "{before.values[at]}", "{value}"]
+    if dimension.low < dimension.high and (value == dimension.low or value == dimension.high) {
+      row.push("at the end of its range")
+    }
+
+    rows.push(row)
+  }
+
+  rows.push(["Worst SWR", fixed(before.swr(), 2), fixed(after.swr(), 2)])
+  rows.push(["Least forward gain (dBi)", decibels(before.net_gain()), decibels(after.net_gain())])
+  "TRIMMING\n{unicode.format_table(rows, [:left, :right, :right])}"
+}
+
+// All the sections that are about one design.
+pub fn on_design(described: Description, shown: Design, lists_currents: Bool) -> Text {
+  mid_band = moments.Model.new(shown.built).solve(described.band.middle())
+  var sections: List<Text> = [cutting_list(described, shown.built)]
+  if lists_currents { sections.push(currents(described, shown.built, mid_band)) }
+  sections.push(patterns(mid_band))
+  sections.push(mismatch(described, shown.swept))
+  sections.join("\n")
 }
 
 expect fixed(-0.004, 2) == "0.00" and fixed(-0.006, 2) == "-0.01" and fixed(-10.0, 1) == "-10.0"

@@ -21,9 +21,7 @@ pub type Search {
   stalled_for: Int = 0,
 }
 
-pub fn Search.new(take ranges: List<Range>, seed: u64 = 1) -> Search {
-  Search { ranges, rng: random.new(seed) }
-}
+pub fn Search.new(take ranges: List<Range>) -> Search { Search { ranges, rng: random.new(1) } }
 
 pub fn Search.is_done(self) -> Bool { @stalled_for >= patience }
 

@@ -10,3 +10,11 @@ expect_text() {
 "$PROGRAM" solve "$examples/yagi.txt" > solved
 expect_text solved 'Feed: break driven 440.0 mm from f1, in segment 11.'
 expect_text solved 'which misses the goal of 1.5.'
+
+# `set -e` checks that each of these meets its goal. Searches from four seeds all found these gains.
+"$PROGRAM" trim "$examples/yagi.txt" > trimmed
+expect_text trimmed 'Least forward gain (dBi)    7.58   8.72'
+
+"$PROGRAM" trim "$examples/quad.txt" > trimmed
+expect_text trimmed 'Least forward gain, after the loss: 7.83 dBi'
+expect_text trimmed 'Join at f3: driven_left, driven_top.'

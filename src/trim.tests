@@ -1,0 +1,73 @@
+import ./models { square_loop }
+import ./parser
+
+// A dipole whose wavelength is about 1,000 mm. `range` is the rest of its dimension's line.
+fn dipole(range: Str, options: Str) -> Text {
+  """
+    band 295 to 305 MHz checks 3
+    cable 72 ohms
+    dimension span {range}
+    point left at 0, -span/2, 0
+    point right at 0, span/2, 0
+    wire rod from left to right {options}
+    feed rod
+
+    """
+}
+
+fn trimmed(text: Str) -> Design {
+  described = parser.parse(text)
+  improve(described, design.assess(described, described.values()))
+}
+
+const coarse = "diameter 2 segments 7"
+
+test "it finds the length that trying every one finds, whether the goal can be met or not" {
+  goal = each(1.5, 1.1)
+  text = dipole("520 from 400 to 600", coarse) + "goal swr {goal}"
+  described = parser.parse(text)
+  all = List.filled_by(2001, tenths => design.assess(described, [F64(4000 + tenths) / 10.0]))
+  matched = all.filter(candidate => candidate.swr() <= goal)
+  expect matched.is_empty() == (goal == 1.1)
+  expected =
+    matched.max_by(candidate => candidate.net_gain()) else all.min_by(candidate => candidate.swr())
+  expect trimmed(text).values == expected?.values
+}
+
+test "a dimension stays in its range, even between tenths of a millimeter" {
+  expect trimmed(dipole("420 from 400 to 450.06", coarse)).values == [450.06]
+  expect trimmed(dipole("520 from 500.04 to 600", coarse)).values == [500.04]
+}
+
+test "it stops where segments would get too short or too long" {
+  expect trimmed(dipole("520 from 300 to 600", "diameter 35 segments 7")).values == [490.0]
+  expect trimmed(dipole("250 from 200 to 600", "diameter 2 segments 3")).values == [294.8]
+}
+
+test "a dimension that's fixed, or that moves no wire, is left alone" {
+  spares =
+    "dimension fixed 12.34\ndimension spare 50.05 from 0 to 90\npoint unused at spare, 0, 0\n"
+  expect trimmed(spares + dipole("520 from 400 to 600", coarse)).values[..2] == [12.34, 50.05]
+  expect trimmed(spares + dipole("520", coarse)) fails NothingToTrim {}
+}
+
+test "a trimmed loop is resonant, and still closed" {
+  best = trimmed(square_loop(240.0, "diameter 2 segments 3") + "cable 130 ohms\ngoal swr 1.1")
+  expect best.swr() <= 1.1
+  ends = best.built.segments().flat_map(segment => [segment.start, segment.end])
+  for end in ends { expect ends.count(other => other == end) == 2 }
+}
+
+test "a reflector that starts in front is moved behind" {
+  best = trimmed(
+    dipole("470", coarse) + """
+      goal swr 3
+      dimension x 150 from -300 to 300
+      point a at x, -260, 0
+      point b at x, 260, 0
+      wire reflector from a to b {coarse}
+      """
+  )
+  expect best.values[1] < -50.0
+  expect best.net_gain() > 3.0
+}
