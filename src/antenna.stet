@@ -24,6 +24,44 @@ pub type Antenna {
   pub readonly band: Band,
   pub readonly rods: List<Rod>,  // One for each wire, in the description's order.
 }
+  claim every rod in @rods { rod.keeps_limits(@band) }
+
+// Whether a segment is at most a tenth of the band's shortest wavelength, and at least two
+// diameters.
+spec fn is_allowed(length: F64, diameter: F64, band: Band) -> Bool {
+  2.0 * diameter <= length <= 299.792458 / band.high * 1000.0 / 10.0
+}
+
+spec fn Rod.keeps_limits(self, band: Band) -> Bool {
+  1 <= @segments.size <= max_count and is_allowed(@length / F64(@segments.size), @diameter, band)
+}
+
+spec fn End.is_at(self, point: Size, position: Position) -> Bool {
+  @node == :point(point) and identical(@position, position)
+}
+
+// Whether the rod is an unbroken chain between its wire's points, with no other joint on the way.
+spec fn Rod.links(self, index: Size, wire: Wire, positions: [Position]) -> Bool {
+  @segments.size > 0
+    and @segments[0].start.is_at(wire.from, positions[wire.from])
+    and @segments[@segments.size - 1].end.is_at(wire.to, positions[wire.to])
+    and identical(@length, (positions[wire.to] - positions[wire.from]).length())
+    and identical(@diameter, wire.diameter)
+    and every at in 1..@segments.size {
+      identical(@segments[at].start, @segments[at - 1].end)
+        and @segments[at].start.node == :along(index, at)
+    }
+}
+
+// Whether the rod has the one segment that the feed names, or no feed if that's on another wire.
+spec fn Rod.is_fed_as(self, index: Size, feed: Feed) -> Bool {
+  count = @segments.size
+  number = feed.segment else (count + 1) / 2
+  (index != feed.wire or (number <= count and (feed.segment is not none or count % 2 == 1)))
+    and every at, segment in @segments {
+      segment.is_feed == (index == feed.wire and at + 1 == number)
+    }
+}
 
 pub type Fault =
   | too_long(length: F64, limit: F64)
@@ -58,6 +96,8 @@ Refusal is Shown {
 pub fn wavelength(megahertz: F64) -> F64 { light_speed / megahertz * 1000.0 }
 
 fn length_fault(length: F64, diameter: F64, band: Band) -> Fault? {
+  claim (result is none) == is_allowed(length, diameter, band)
+
   longest = wavelength(band.high) / 10.0
   shortest = 2.0 * diameter
   if not (length <= longest) { return :too_long(length, longest) }
@@ -111,6 +151,10 @@ fn boundary(from: End, to: End, wire: Size, done: Size, count: Count) -> End {
 }
 
 fn cut_rod(described: Description, index: Size, positions: [Position]) -> Rod {
+  claim if succeeds { result.keeps_limits(described.band) }
+  claim if succeeds { result.links(index, described.wires[index], positions) }
+  claim if succeeds { result.is_fed_as(index, described.feed) }
+
   wire = described.wires[index]
   from = End { node: :point(wire.from), position: positions[wire.from] }
   to = End { node: :point(wire.to), position: positions[wire.to] }
@@ -153,9 +197,20 @@ fn check_clearance(wires: [Wire], rods: [Rod], positions: [Position]) {
   }
 }
 
+pub spec fn Antenna.follows(self, described: Description, values: [F64]) -> Bool {
+  identical(@band, described.band)
+    and @rods.size == described.wires.size
+    and every index, rod in @rods {
+      rod.links(index, described.wires[index], described.positions(values))
+        and rod.is_fed_as(index, described.feed)
+    }
+}
+
 // `values` has a length for each of the description's dimensions.
 pub fn lay_out(described: Description, values: [F64]) -> Antenna {
-  positions = described.points.map(point => point.position(values))
+  claim if succeeds { result.follows(described, values) }
+
+  positions = described.positions(values)
   var rods = List<Rod>(), total = 0
   for index, wire in described.wires {
     rod = cut_rod(described, index, positions)

@@ -30,9 +30,13 @@ pub data Description {
   points: List<Point>,
   wires: List<Wire>,
   feed: Feed,
-}
+} where feed.wire < wires.size
 
 pub fn Description.values(self) -> List<F64> { @dimensions.map(dimension => dimension.value) }
+
+pub fn Description.positions(self, values: [F64]) -> List<Position> {
+  @points.map(point => point.position(values))
+}
 
 pub fn Band.middle(self) -> F64 { (@low + @high) / 2.0 }
 
