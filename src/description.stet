@@ -20,7 +20,8 @@ pub data Wire { name: Text, from: Size, to: Size, diameter: F64, segments: Count
 // `segment` counts from 1 at the wire's `from` end. If it's none, the middle segment is the feed.
 pub data Feed { wire: Size, segment: Count? }
 
-pub data Band { low: F64, high: F64, checks: Count } where 0.0 < low <= high
+pub data Band { low: F64, high: F64, checks: Count }
+  where 0.0 < low <= high and (low == high or checks >= 2)
 
 pub data Description {
   band: Band,

@@ -24,11 +24,19 @@ pub type Sweep {
   pub readonly worst_match: Reading,
   pub readonly weakest: Reading,
 }
+  claim every reading in @readings { reading.swr <= @worst_match.swr }
+  claim any reading in @readings { identical(reading, @worst_match) }
+  claim every reading in @readings { reading.net_gain() >= @weakest.net_gain() }
+  claim any reading in @readings { identical(reading, @weakest) }
 
 // Returns the frequencies to check, which are evenly spaced from one end of the band to the other.
 pub fn frequencies(band: Band) -> List<F64> {
+  claim result.size == band.checks
+  claim result[0] == band.low and result[result.size - 1] == band.high
+
   last = band.checks - 1
   List.filled_by(band.checks, at => {
+    if at == 0 { return band.low }
     if at == last { return band.high }
     band.low + (band.high - band.low) * F64(at) / F64(last)
   })
@@ -47,6 +55,8 @@ fn delivered_share(impedance: Complex, cable_ohms: F64) -> F64 {
 }
 
 fn take_reading(model: Model, megahertz: F64, cable_ohms: F64) -> Reading {
+  claim if succeeds { identical(result.megahertz, megahertz) }
+
   solution = model.solve(megahertz)
   Reading {
     megahertz,
@@ -60,6 +70,7 @@ fn take_reading(model: Model, megahertz: F64, cable_ohms: F64) -> Reading {
 
 fn judge(take readings: List<Reading>) -> Sweep {
   require readings.size > 0
+  claim identical(result.readings, old readings)
 
   var worst_match = readings[0], weakest = readings[0]
   for reading in readings {
@@ -70,7 +81,15 @@ fn judge(take readings: List<Reading>) -> Sweep {
   Sweep { readings, worst_match, weakest }
 }
 
+pub spec fn Sweep.covers(self, band: Band) -> Bool {
+  @readings.size == band.checks
+    and @readings[0].megahertz == band.low
+    and @readings[band.checks - 1].megahertz == band.high
+}
+
 pub fn across_band(built: Antenna, cable_ohms: F64) -> Sweep {
+  claim if succeeds { result.covers(built.band) }
+
   model = Model.new(built)
   judge(
     parallel.map(frequencies(built.band), megahertz => take_reading(model, megahertz, cable_ohms))
