@@ -43,6 +43,8 @@ spec fn End.is_at(self, point: Size, position: Position) -> Bool {
 // Whether the rod is an unbroken chain between its wire's points, with no other joint on the way.
 spec fn Rod.links(self, index: Size, wire: Wire, positions: [Position]) -> Bool {
   @segments.size > 0
+    and wire.from < positions.size
+    and wire.to < positions.size
     and @segments[0].start.is_at(wire.from, positions[wire.from])
     and @segments[@segments.size - 1].end.is_at(wire.to, positions[wire.to])
     and identical(@length, (positions[wire.to] - positions[wire.from]).length())

@@ -10,7 +10,15 @@ pub type Design {
   pub readonly swept: Sweep,
 }
 
+pub spec fn Design.follows(self, described: Description) -> Bool {
+  @built.follows(described, @values) and @swept.covers(described.band)
+}
+
 pub fn assess(described: Description, values: [F64]) -> Design {
+  claim if succeeds {
+    identical(result.values, values) and result.follows(described)
+  }
+
   built = antenna.lay_out(described, values)
   swept = sweep.across_band(built, described.cable_ohms)
   Design { values, built, swept }

@@ -192,6 +192,10 @@ fn Statement.feed(self, wire_names: [Text], wires: [Wire]) -> Feed {
 }
 
 pub fn parse(text: Str) -> Description {
+  claim if succeeds {
+    split_statements(text).count(statement => statement.keyword == :feed) == 1
+  }
+
   statements = split_statements(text)
   dimension_names = defined_names(all_of(statements, :dimension))
   point_names = defined_names(all_of(statements, :point))

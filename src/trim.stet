@@ -1,7 +1,7 @@
 // Adjusts the dimensions for the best design. The search only proposes them: each is laid out and
 // checked just as the engineer's own are, and is kept only if it does better.
 import parallel
-import ./description { Description }
+import ./description { Description, Dimension }
 import ./design { Design }
 import ./search { Range, Search }
 
@@ -39,6 +39,20 @@ fn as_cut(length: F64, range: Range) -> F64 {
   if rounded > range.high { range.high } else if rounded >= range.low { rounded } else { range.low }
 }
 
+spec fn is_in_range(values: [F64], dimensions: [Dimension]) -> Bool {
+  values.size == dimensions.size
+    and every at, dimension in dimensions { dimension.low <= values[at] <= dimension.high }
+}
+
+// A design that met the goal still does, with no less gain, and any other is matched no worse.
+spec fn is_no_worse(after: Design, before: Design, swr_goal: F64) -> Bool {
+  if before.swept.worst_match.swr <= swr_goal {
+    after.swept.worst_match.swr <= swr_goal and after.net_gain() >= before.net_gain()
+  } else {
+    after.swept.worst_match.swr <= before.swept.worst_match.swr
+  }
+}
+
 // Returns none for dimensions whose model is refused, which the search steers away from.
 fn try_proposal(described: Description, ranges: [Range], proposal: [F64]) -> Design? {
   values = List.filled_by(ranges.size, at => as_cut(proposal[at], ranges[at]))
@@ -46,6 +60,13 @@ fn try_proposal(described: Description, ranges: [Range], proposal: [F64]) -> Des
 }
 
 pub fn improve(described: Description, start: Design) -> Design {
+  claim if succeeds { is_no_worse(result, start, described.swr_goal) }
+  claim if succeeds and is_in_range(start.values, described.dimensions) {
+    is_in_range(result.values, described.dimensions)
+  }
+
+  claim if succeeds and start.follows(described) { result.follows(described) }
+
   ranges = List.filled_by(described.dimensions.size, index => search_range(described, index))
   if ranges.all(range => range.low == range.high) { fail NothingToTrim {} }
 
