@@ -2,6 +2,7 @@
 // module can make an Antenna, so the solver never sees a model that breaks the limits below.
 import ./clearance { Tube }
 import ./description { Band, Count, Description, Feed, Position, Wire, max_count }
+import ./formula { max_number }
 
 // The speed of light, in meters times MHz.
 const light_speed = 299.792458
@@ -69,6 +70,7 @@ pub type Fault =
   | too_long(length: F64, limit: F64)
   | too_short(length: F64, limit: F64)
   | too_many_segments
+  | too_far
   | no_middle_segment(count: Count)
   | no_such_segment(count: Count)
   | no_path_for_current
@@ -82,6 +84,7 @@ Refusal is Shown {
       :too_long(length, limit) => "its segments of {length.to_fixed(3)} mm are too long: a tenth of the shortest wavelength is {limit.to_fixed(3)} mm"
       :too_short(length, limit) => "its segments of {length.to_fixed(3)} mm are too short: twice its diameter is {limit.to_fixed(3)} mm"
       :too_many_segments => "it takes the model past {max_count} segments"
+      :too_far => "it has a coordinate of more than a billion mm"
       :no_middle_segment(count) =>
         "none of its {count} segments is in the middle, so say which is the feed"
       :no_such_segment(count) => "the feed is past its last segment, which is number {count}"
@@ -160,6 +163,10 @@ fn cut_rod(described: Description, index: Size, positions: [Position]) -> Rod {
   wire = described.wires[index]
   from = End { node: :point(wire.from), position: positions[wire.from] }
   to = End { node: :point(wire.to), position: positions[wire.to] }
+  if [from, to].any(end => end.position.max_abs_component() > max_number) {
+    fail Refusal { wire: wire.name, fault: :too_far }
+  }
+
   length = (to.position - from.position).length()
   is_fed = described.feed.wire == index
   count = wire.segments

@@ -90,3 +90,15 @@ test "wires that touch without a joint are refused" {
   expect refusal_of(dipole(500.0, "diameter 2") + element("other", 2.5, 400.0, "diameter 2"))
     == "accepted"
 }
+
+test "a wire so far out that rounding would bend it is refused" {
+  expect refusal_of("""
+    band 160 to 160 MHz
+    dimension far 1e9
+    point a at 1e7 * far, 0, 0
+    point b at 1e7 * far + 900, 0, 0
+    wire rod from a to b diameter 2
+    feed rod
+    """)
+    == "wire rod: it has a coordinate of more than a billion mm"
+}
