@@ -67,7 +67,7 @@ test "trim reports on the very antenna whose dimensions it prints" with scenario
       TRIMMING
                                 Before  After
       arm (mm)                     350    425
-      Worst SWR                  12.53   1.20
+      Worst SWR                  12.54   1.20
       Least forward gain (dBi)   -3.64   2.08
       """
     report = run_command("solve cut").stdout

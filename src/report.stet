@@ -25,6 +25,12 @@ fn decibels(power_ratio: F64) -> Text {
   if level < faintest_decibels { "null" } else { fixed(level, 2) }
 }
 
+// Rounds up, so that an SWR that just misses the goal isn't printed as if it were the goal.
+fn swr(ratio: F64) -> Text {
+  nearest = ratio.round_to(2)
+  fixed(if nearest < ratio { nearest + 0.01 } else { nearest }, 2)
+}
+
 fn ohms(impedance: Complex) -> Text {
   "{fixed(impedance.re, 1)} {if impedance.im < 0.0 { "-" } else { "+" }} j{fixed(impedance.im.abs(), 1)}"
 }
@@ -77,7 +83,7 @@ fn mismatch(described: Description, swept: Sweep) -> Text {
     rows.push([
       fixed(reading.megahertz, 3),
       ohms(reading.impedance),
-      fixed(reading.swr, 2),
+      swr(reading.swr),
       decibels(1.0 / reading.delivered),
       decibels(reading.forward_gain),
       decibels(reading.backward_gain),
@@ -89,7 +95,7 @@ fn mismatch(described: Description, swept: Sweep) -> Text {
   verdict = if worst.swr <= described.swr_goal { "meets" } else { "misses" }
   """
     MISMATCH TO {described.cable_ohms} OHM CABLE
-    {table}Worst SWR: {fixed(worst.swr, 2)} at {fixed(worst.megahertz, 3)} MHz, which {verdict} the goal of {described.swr_goal}.
+    {table}Worst SWR: {swr(worst.swr)} at {fixed(worst.megahertz, 3)} MHz, which {verdict} the goal of {described.swr_goal}.
     Least forward gain, after the loss: {decibels(swept.weakest.net_gain())} dBi at {fixed(swept.weakest.megahertz, 3)} MHz.
 
     """
@@ -168,7 +174,7 @@ pub fn trimming(described: Description, before: Design, after: Design) -> Text {
     rows.push(row)
   }
 
-  rows.push(["Worst SWR", fixed(before.swr(), 2), fixed(after.swr(), 2)])
+  rows.push(["Worst SWR", swr(before.swr()), swr(after.swr())])
   rows.push(["Least forward gain (dBi)", decibels(before.net_gain()), decibels(after.net_gain())])
   "TRIMMING\n{unicode.format_table(rows, [:left, :right, :right])}"
 }
@@ -184,6 +190,7 @@ pub fn on_design(described: Description, shown: Design, lists_currents: Bool) ->
 }
 
 expect fixed(-0.004, 2) == "0.00" and fixed(-0.006, 2) == "-0.01" and fixed(-10.0, 1) == "-10.0"
+expect swr(1.503) == "1.51" and swr(1.499) == "1.50" and swr(1.1) == "1.10"
 expect ohms(Complex { re: 50.0, im: -3.26 }) == "50.0 - j3.3"
 expect decibels(100.0) == "20.00" and decibels(0.0) == "null"
 

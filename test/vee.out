@@ -48,7 +48,7 @@ Degrees  Left dBi  Right dBi  Up dBi  Down dBi
 MISMATCH TO 75 OHM CABLE
     MHz     Impedance   SWR  Loss dB  Forward dBi  Back dBi
 160.000  65.2 - j17.3  1.33     0.09         2.09      2.06
-161.500   67.0 - j8.0  1.17     0.03         2.10      2.06
-163.000   68.9 + j1.2  1.09     0.01         2.10      2.07
+161.500   67.0 - j8.0  1.18     0.03         2.10      2.06
+163.000   68.9 + j1.2  1.10     0.01         2.10      2.07
 Worst SWR: 1.33 at 160.000 MHz, which meets the goal of 1.5.
 Least forward gain, after the loss: 2.00 dBi at 160.000 MHz.
