@@ -1,0 +1,25 @@
+#!/bin/sh
+# Runs the built program, $PROGRAM, on a model of many segments, and on the most checks allowed.
+set -eu
+
+describe_wire() {
+  cat <<END
+band 160 to 163 MHz checks $2
+point a at 0, 0, 0
+point b at 0, $1, 0
+wire long from a to b diameter 2
+feed long
+END
+}
+
+describe_wire 69000 2 > long.txt
+"$PROGRAM" solve long.txt --currents > report
+test "$(grep -c '^long  ' report)" = 1502  # A row in the cutting list, and one for each segment.
+
+# The wire is fed in its middle, so the currents next to its two ends are the same.
+test "$(awk '$1 == "long" && ($2 == 1 || $2 == 1501) { print $3, $4 }' report | uniq -d | wc -l)" = 1
+
+describe_wire 880 100000 > fine.txt
+"$PROGRAM" solve fine.txt > report
+test "$(grep -c '^16[0-3]\.' report)" = 100000
+grep -qF 'Worst SWR: 1.57 at 160.000 MHz' report
