@@ -4,6 +4,8 @@
 - **What is a good match, and how does it trade against gain?** The spec doesn't say. The match
   comes first: the trimmer brings the worst SWR down to a goal (1.5, unless the description gives
   another), and among the designs that meet it, takes the one with the most forward gain.
+  If none meets it, it takes the lowest SWR, whatever the gain. Rejection of signals from behind
+  is printed, but plays no part.
 - **How long is too long, and how short is too short?** The spec gives no numbers. A segment may be
   at most a tenth of the wavelength at the top of the band, and must be at least twice its diameter.
 - **Is there a ground?** The spec mentions none, so the antenna is in free space, with no mast or
@@ -18,3 +20,22 @@
    checked.
 5. Trimming never hands me a worse antenna than mine, or a dimension outside the range that I gave.
 6. The figures are those of the antenna in the cutting list, and they agree with physics.
+
+## Other rules
+- Forward gain is judged at the frequency where it's least, after the loss to mismatch.
+- Gains are for the polarization that suits the antenna best. One below -99 dBi is printed as `null`.
+- Patterns and currents are for the middle of the band.
+- A printed SWR is rounded up, to two places.
+- A wire with no `segments` gets 40 for each wavelength and at least 3, or fewer if it's too thick
+  for that. The fed wire gets an odd count. These counts follow the wire's length as it's trimmed.
+- A middle feed on an even count of segments is refused, and so is a lone segment joined to nothing.
+- Wires touch if their axes come within the sum of their radii. Joined wires that leave their joint
+  at an acute angle have to be that far apart by the end of each one's first segment.
+- Trimmed dimensions are whole tenths of a millimeter, or an end of their range, or as they were
+  described. The same description always gives the same result.
+- `trim` refuses a description whose own model is refused, or in which no dimension with a range
+  moves a wire. It passes over any other dimensions that give a refused model.
+- An antenna whose feed resistance is under a millionth of an ohm is refused, as rounding would
+  spoil its figures. So are a diameter under 0.001 mm, and a number or coordinate over a billion.
+- A band has at most 100,000 checks, and a model at most 100,000 segments. Memory runs out sooner:
+  each frequency that's being solved takes 16 bytes times the square of the count of segments.
