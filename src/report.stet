@@ -32,7 +32,8 @@ fn swr(ratio: F64) -> Text {
 }
 
 fn ohms(impedance: Complex) -> Text {
-  "{fixed(impedance.re, 1)} {if impedance.im < 0.0 { "-" } else { "+" }} j{fixed(impedance.im.abs(), 1)}"
+  sign = if impedance.im < 0.0 { "-" } else { "+" }
+  "{fixed(impedance.re, 1)} {sign} j{fixed(impedance.im.abs(), 1)}"
 }
 
 fn place(name: Str, position: Position) -> Text {
@@ -92,11 +93,14 @@ fn mismatch(described: Description, swept: Sweep) -> Text {
 
   table = unicode.format_table(rows, [unicode.Align.right; 6])
   worst = swept.worst_match
+  weakest = swept.weakest
+  worst_swr = "{swr(worst.swr)} at {fixed(worst.megahertz, 3)} MHz"
+  least_gain = "{decibels(weakest.net_gain())} dBi at {fixed(weakest.megahertz, 3)} MHz"
   verdict = if worst.swr <= described.swr_goal { "meets" } else { "misses" }
   """
     MISMATCH TO {described.cable_ohms} OHM CABLE
-    {table}Worst SWR: {swr(worst.swr)} at {fixed(worst.megahertz, 3)} MHz, which {verdict} the goal of {described.swr_goal}.
-    Least forward gain, after the loss: {decibels(swept.weakest.net_gain())} dBi at {fixed(swept.weakest.megahertz, 3)} MHz.
+    {table}Worst SWR: {worst_swr}, which {verdict} the goal of {described.swr_goal}.
+    Least forward gain, after the loss: {least_gain}.
 
     """
 }
@@ -134,10 +138,8 @@ fn pattern_plots(horizontal: [F64], vertical: [F64]) -> Text {
   from_side = polar.plot(vertical.map(pattern.decibels), top)
   var rows: List<List<Text>> = [["Horizontal (+y is at the top)", "Vertical (+z is at the top)"]]
   for at, line in from_above { rows.push([line, from_side[at].trim_end()]) }
-  """
-    {unicode.format_table(rows, [])}Forward (+x) is to the right. The outer ring is {top} dBi, and rings are {polar.decibels_per_ring} dB apart.
-
-    """
+  scale = "The outer ring is {top} dBi, and rings are {polar.decibels_per_ring} dB apart."
+  "{unicode.format_table(rows, [])}Forward (+x) is to the right. {scale}\n"
 }
 
 // Each row has an angle on one side of forward, and the same angle on the other.
