@@ -85,3 +85,31 @@ test "trim exits with 4 if it misses the goal, and still prints its best" with s
     expect result.stdout.contains("which misses the goal of 1.5.")
   })
 }
+
+// A reflector's pull on the gain fades up the band, while the match is worst at the bottom.
+const two_elements = """
+  band 160 to 163 MHz checks 3
+  point r1 at -300, -470, 0
+  point r2 at -300, 470, 0
+  point f1 at 0, -425, 0
+  point f2 at 0, 425, 0
+  wire reflector from r1 to r2 diameter 6 segments 7
+  wire driven from f1 to f2 diameter 6 segments 7
+  feed driven
+
+  """
+
+test "the match is told at its worst frequency, and the gain at its own" with scenarios {
+  with_tool(() => {
+    (goal, verdict) = each((1.2, "misses"), (1.29, "meets"))
+    write_file("pair", "{two_elements}goal swr {goal}")
+    expect run_command("solve pair").stdout.ends_with("""
+      160.000  41.9 - j8.0  1.29     0.07         6.37     -4.28
+      161.500  46.1 + j0.3  1.09     0.01         6.20     -4.70
+      163.000  50.0 + j8.2  1.18     0.03         6.03     -4.82
+      Worst SWR: 1.29 at 160.000 MHz, which {verdict} the goal of {goal}.
+      Least forward gain, after the loss: 6.00 dBi at 163.000 MHz.
+
+      """)
+  })
+}

@@ -17,6 +17,9 @@ fn fixed(number: F64, places: u8) -> Text {
 
 const zero_chars = ascii_set("-0.")
 
+// Gives every digit. It's a function so that a claim can name the text.
+fn in_full(number: F64) -> Text { "{number}" }
+
 // Anything fainter is rounding error in a perfect null.
 const faintest_decibels = -99.0
 
@@ -78,7 +81,45 @@ fn cutting_list(described: Description, built: Antenna) -> Text {
   "CUTTING LIST (mm)\n{table}{feed_line(described, built)}{joint_lines(described)}"
 }
 
+fn verdict(swept: Sweep, swr_goal: F64) -> Text {
+  // The goal is only said to be met if it's met at every frequency.
+  spec is_met = every reading in swept.readings { reading.swr <= swr_goal }
+  claim if is_met { result == "meets the goal of {in_full(swr_goal)}" }
+  claim if not is_met { result == "misses the goal of {in_full(swr_goal)}" }
+
+  word = if swept.worst_match.swr <= swr_goal { "meets" } else { "misses" }
+  "{word} the goal of {in_full(swr_goal)}"
+}
+
+fn worst_match_line(swept: Sweep, swr_goal: F64) -> Text {
+  // It gives the SWR and the frequency of a reading that no other is worse than.
+  claim any told in swept.readings {
+    at = fixed(told.megahertz, 3)
+    swept.readings.all(reading => reading.swr <= told.swr)
+      and result == "Worst SWR: {swr(told.swr)} at {at} MHz, which {verdict(swept, swr_goal)}.\n"
+  }
+
+  worst = swept.worst_match
+  worst_swr = "{swr(worst.swr)} at {fixed(worst.megahertz, 3)} MHz"
+  "Worst SWR: {worst_swr}, which {verdict(swept, swr_goal)}.\n"
+}
+
+fn least_gain_line(swept: Sweep) -> Text {
+  claim any told in swept.readings {
+    at = fixed(told.megahertz, 3)
+    swept.readings.all(reading => reading.net_gain() >= told.net_gain())
+      and result
+        == "Least forward gain, after the loss: {decibels(told.net_gain())} dBi at {at} MHz.\n"
+  }
+
+  weakest = swept.weakest
+  least_gain = "{decibels(weakest.net_gain())} dBi at {fixed(weakest.megahertz, 3)} MHz"
+  "Least forward gain, after the loss: {least_gain}.\n"
+}
+
 fn mismatch(described: Description, swept: Sweep) -> Text {
+  claim result.ends_with(worst_match_line(swept, described.swr_goal) + least_gain_line(swept))
+
   var rows: List<List<Text>> = [["MHz", "Impedance", "SWR", "Loss dB", "Forward dBi", "Back dBi"]]
   for reading in swept.readings {
     rows.push([
@@ -92,17 +133,8 @@ fn mismatch(described: Description, swept: Sweep) -> Text {
   }
 
   table = unicode.format_table(rows, [unicode.Align.right; 6])
-  worst = swept.worst_match
-  weakest = swept.weakest
-  worst_swr = "{swr(worst.swr)} at {fixed(worst.megahertz, 3)} MHz"
-  least_gain = "{decibels(weakest.net_gain())} dBi at {fixed(weakest.megahertz, 3)} MHz"
-  verdict = if worst.swr <= described.swr_goal { "meets" } else { "misses" }
-  """
-    MISMATCH TO {described.cable_ohms} OHM CABLE
-    {table}Worst SWR: {worst_swr}, which {verdict} the goal of {described.swr_goal}.
-    Least forward gain, after the loss: {least_gain}.
-
-    """
+  summary = worst_match_line(swept, described.swr_goal) + least_gain_line(swept)
+  "MISMATCH TO {described.cable_ohms} OHM CABLE\n{table}{summary}"
 }
 
 // Lists the current in the middle of each segment, flowing from its wire's first point to its
@@ -183,6 +215,9 @@ pub fn trimming(described: Description, before: Design, after: Design) -> Text {
 
 // All the sections that are about one design.
 pub fn on_design(described: Description, shown: Design, lists_currents: Bool) -> Text {
+  claim if succeeds { result.starts_with(cutting_list(described, shown.built)) }
+  claim if succeeds { result.ends_with(mismatch(described, shown.swept)) }
+
   mid_band = moments.Model.new(shown.built).solve(described.band.middle())
   var sections: List<Text> = [cutting_list(described, shown.built)]
   if lists_currents { sections.push(currents(described, shown.built, mid_band)) }
@@ -201,4 +236,10 @@ test "each side of a pattern has its own column" {
   vertical = horizontal.map(gain => 1.0 / gain)
   row = pattern_table(horizontal, vertical).lines()[2].words().list()
   expect row == ["15", "10.00", "20.00", "-10.00", "-20.00"]
+}
+
+test "a printed SWR is never better than the real one, nor over a hundredth worse" (excess: u32) {
+  ratio = 1.0 + F64(excess) / 7000.0
+  printed = swr(ratio).to_float() else panic("an SWR is a number")
+  expect ratio <= printed < ratio + 0.01
 }
