@@ -56,10 +56,15 @@ spec fn Rod.links(self, index: Size, wire: Wire, positions: [Position]) -> Bool 
     }
 }
 
+// The segment that the feed names, counting from 1, if it's on this rod.
+pub spec fn Rod.named_segment(self, feed: Feed) -> Int {
+  feed.segment else (@segments.size + 1) / 2
+}
+
 // Whether the rod has the one segment that the feed names, or no feed if that's on another wire.
 spec fn Rod.is_fed_as(self, index: Size, feed: Feed) -> Bool {
   count = @segments.size
-  number = feed.segment else (count + 1) / 2
+  number = @named_segment(feed)
   (index != feed.wire or (number <= count and (feed.segment is not none or count % 2 == 1)))
     and every at, segment in @segments {
       segment.is_feed == (index == feed.wire and at + 1 == number)
@@ -206,12 +211,16 @@ fn check_clearance(wires: [Wire], rods: [Rod], positions: [Position]) {
   }
 }
 
+pub spec fn Antenna.is_fed_as(self, feed: Feed) -> Bool {
+  feed.wire < @rods.size and every index, rod in @rods { rod.is_fed_as(index, feed) }
+}
+
 pub spec fn Antenna.follows(self, described: Description, values: [F64]) -> Bool {
   identical(@band, described.band)
     and @rods.size == described.wires.size
+    and @is_fed_as(described.feed)
     and every index, rod in @rods {
       rod.links(index, described.wires[index], described.positions(values))
-        and rod.is_fed_as(index, described.feed)
     }
 }
 

@@ -113,3 +113,30 @@ test "the match is told at its worst frequency, and the gain at its own" with sc
       """)
   })
 }
+
+const ground_plane = """
+  band 160 to 163 MHz checks 3
+  point hub at 0, 0, 0
+  point top at 0, 0, 450
+  point east at 400, 0, -300
+  point west at -400, 0, -300
+  wire east from east to hub diameter 2 segments 5
+  wire whip from hub to top diameter 2 segments 5
+  wire west from hub to west diameter 2 segments 5
+  feed whip segment 1
+
+  """
+
+test "the break for the feed is in the named segment, from the wire's first point" with scenarios {
+  with_tool(() => {
+    (feed, line) = each(
+      ("whip segment 1", "whip 45.0 mm from hub, in segment 1"),
+      ("whip segment 4", "whip 315.0 mm from hub, in segment 4"),
+      ("whip", "whip 225.0 mm from hub, in segment 3"),
+      ("east segment 5", "east 450.0 mm from east, in segment 5"),
+    )
+    write_file("plane", ground_plane.replace("whip segment 1", feed))
+    expect run_command("solve plane").stdout
+      .contains("\nFeed: break {line}.\nJoin at hub: east, whip, west.\n\n")
+  })
+}

@@ -44,6 +44,17 @@ fn place(name: Str, position: Position) -> Text {
 }
 
 fn feed_line(described: Description, built: Antenna) -> Text {
+  proved require built.is_fed_as(described.feed)
+
+  // The break is in the middle of the segment that the description names.
+  spec named = described.wires[described.feed.wire]
+  spec fed = built.rods[described.feed.wire]
+  spec number = fed.named_segment(described.feed)
+  spec middle = fed.length * (F64(number - 1) + 0.5) / F64(fed.segments.size)
+  claim result
+    == "Feed: break {named.name} {fixed(middle, 1)} mm "
+      + "from {described.points[named.from].name}, in segment {number}.\n"
+
   wire = described.wires[described.feed.wire]
   rod = built.rods[described.feed.wire]
   index = rod.segments.find_where(segment => segment.is_feed) else panic("an Antenna has a feed")
@@ -64,6 +75,9 @@ fn joint_lines(described: Description) -> Text {
 }
 
 fn cutting_list(described: Description, built: Antenna) -> Text {
+  proved require built.is_fed_as(described.feed)
+  claim result.ends_with(feed_line(described, built) + joint_lines(described))
+
   var rows: List<List<Text>> = [["Wire", "Length", "Diameter", "Segments", "From", "To"]]
   for index, wire in described.wires {
     rod = built.rods[index]
@@ -215,6 +229,7 @@ pub fn trimming(described: Description, before: Design, after: Design) -> Text {
 
 // All the sections that are about one design.
 pub fn on_design(described: Description, shown: Design, lists_currents: Bool) -> Text {
+  proved require shown.follows(described)
   claim if succeeds { result.starts_with(cutting_list(described, shown.built)) }
   claim if succeeds { result.ends_with(mismatch(described, shown.swept)) }
 
