@@ -26,6 +26,7 @@ pub type Antenna {
   pub readonly rods: List<Rod>,  // One for each wire, in the description's order.
 }
   claim every rod in @rods { rod.keeps_limits(@band) }
+  claim every rod in @rods { rod.is_evenly_divided() and rod.is_within_reach() }
 
 // Whether a segment is at most a tenth of the band's shortest wavelength, and at least two
 // diameters.
@@ -35,6 +36,31 @@ spec fn is_allowed(length: F64, diameter: F64, band: Band) -> Bool {
 
 spec fn Rod.keeps_limits(self, band: Band) -> Bool {
   1 <= @segments.size <= max_count and is_allowed(@length / F64(@segments.size), @diameter, band)
+}
+
+// Whether the segments are what the limits take them for: as thick as the rod, and each ending an
+// equal share of the way along it.
+spec fn Rod.is_evenly_divided(self) -> Bool {
+  count = @segments.size
+  if count < 1 or count > max_count { return false }
+  first = @segments[0].start.position
+  last = @segments[count - 1].end.position
+  identical(@length, (last - first).length())
+    and every segment in @segments { identical(segment.radius, @diameter / 2.0) }
+    and every at in 1..count {
+      identical(@segments[at].start.position, first.mix(last, F64(at) / F64(count)))
+        and identical(@segments[at - 1].end.position, @segments[at].start.position)
+    }
+}
+
+spec fn is_within(offset: Position, limit: F64) -> Bool {
+  offset.x.abs() <= limit and offset.y.abs() <= limit and offset.z.abs() <= limit
+}
+
+spec fn Rod.is_within_reach(self) -> Bool {
+  @segments.size > 0
+    and is_within(@segments[0].start.position, 1e9)
+    and is_within(@segments[@segments.size - 1].end.position, 1e9)
 }
 
 spec fn End.is_at(self, point: Size, position: Position) -> Bool {
@@ -162,16 +188,19 @@ fn boundary(from: End, to: End, wire: Size, done: Size, count: Count) -> End {
 
 fn cut_rod(described: Description, index: Size, positions: [Position]) -> Rod {
   claim if succeeds { result.keeps_limits(described.band) }
+  claim if succeeds { result.is_evenly_divided() and result.is_within_reach() }
   claim if succeeds { result.links(index, described.wires[index], positions) }
   claim if succeeds { result.is_fed_as(index, described.feed) }
 
   wire = described.wires[index]
   from = End { node: :point(wire.from), position: positions[wire.from] }
   to = End { node: :point(wire.to), position: positions[wire.to] }
-  if [from, to].any(end => end.position.max_abs_component() > max_number) {
+  if not [from, to].all(end => end.position.max_abs_component() <= max_number) {
     fail Refusal { wire: wire.name, fault: :too_far }
   }
 
+  prove from.position.max_abs_component() <= 1e9 and to.position.max_abs_component() <= 1e9
+  prove is_within(from.position, 1e9) and is_within(to.position, 1e9)
   length = (to.position - from.position).length()
   is_fed = described.feed.wire == index
   count = wire.segments
@@ -247,3 +276,28 @@ pub fn Segment.axis(self) -> Position { @end.position - @start.position }
 
 // Returns the point that's this fraction of the way from the segment's start to its end.
 pub fn Segment.at(self, fraction: F64) -> Position { @start.position + @axis() * fraction }
+
+// However far out a rod lies, rounding leaves each of its segments within a hundredth of a micron
+// of an equal share, in each coordinate.
+pub proof fn rounding_keeps_segments_equal(built: Antenna, index: Size, at: Size) {
+  require index < built.rods.size, at < built.rods[index].segments.size
+
+  spec segments = built.rods[index].segments
+  spec first = segments[0].start.position
+  spec last = segments[segments.size - 1].end.position
+  claim is_within(segments[at].axis() - (last - first) / F64(segments.size), 1e-5)
+
+  prove built.rods[index].is_evenly_divided() and built.rods[index].is_within_reach()
+  share_is_near(first, last, segments[at], at, segments.size)
+}
+
+proof fn share_is_near(first: Position, last: Position, part: Segment, at: Size, count: Count) {
+  require is_within(first, 1e9), is_within(last, 1e9), at < count
+
+  spec start = if at == 0 { first } else { first.mix(last, F64(at) / F64(count)) }
+  spec end = if at + 1 == count { last } else { first.mix(last, F64(at + 1) / F64(count)) }
+
+  require identical(part.start.position, start), identical(part.end.position, end)
+
+  claim is_within(part.axis() - (last - first) / F64(count), 1e-5)
+}

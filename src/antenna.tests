@@ -102,3 +102,29 @@ test "a wire so far out that rounding would bend it is refused" {
     """)
     == "wire rod: it has a coordinate of more than a billion mm"
 }
+
+// The limits are tested on the segments themselves, to within what rounding can do so far out.
+test "a slanted wire is refused, or has no segment too long or too short" (
+  size: [u8; 3],
+  diameter: u8,
+  count: u8?,
+  is_far: Bool,
+) {
+  start = if is_far { 999_000_000.1 } else { 0.0 }
+  thickness = F64(diameter) / 10.0 + 0.1
+  wire_options = if count is some(n) { "segments {Int(n) % 20 * 2 + 3}" } else { "" }
+  built = laid_out("""
+    band 100 to 299.792458 MHz
+    point a at {start}, -{start}, {start}
+    point b at {start} + {size[0]} * 3.3, -{start} - {size[1]} * 1.7, {start} + {size[2]}
+    wire rod from a to b diameter {thickness} {wire_options}
+    feed rod
+    """) catch Refusal(_) {
+    return
+  }
+
+  for segment in built.segments() {
+    expect segment.radius * 2.0 == thickness
+    expect 2.0 * thickness - 1e-6 <= segment.axis().length() <= 100.0 + 1e-6
+  }
+}
