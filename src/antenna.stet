@@ -1,5 +1,7 @@
 // Lays a description out for one set of dimensions, and divides its wires into segments. Only this
 // module can make an Antenna, so the solver never sees a model that breaks the limits below.
+part proofs/antenna
+
 import ./clearance { Tube }
 import ./description { Band, Count, Description, Feed, Position, Wire, max_count }
 import ./formula { max_number }
@@ -27,6 +29,7 @@ pub type Antenna {
 }
   claim every rod in @rods { rod.keeps_limits(@band) }
   claim every rod in @rods { rod.is_evenly_divided() and rod.is_within_reach() }
+  claim @rods.sum(rod => rod.feeds()) == 1
 
 // Whether a segment is at most a tenth of the band's shortest wavelength, and at least two
 // diameters.
@@ -81,6 +84,8 @@ spec fn Rod.links(self, index: Size, wire: Wire, positions: [Position]) -> Bool 
         and @segments[at].start.node == :along(index, at)
     }
 }
+
+spec fn Rod.feeds(self) -> Int { @segments.count(segment => segment.is_feed) }
 
 // The segment that the feed names, counting from 1, if it's on this rod.
 pub spec fn Rod.named_segment(self, feed: Feed) -> Int {
@@ -191,6 +196,9 @@ fn cut_rod(described: Description, index: Size, positions: [Position]) -> Rod {
   claim if succeeds { result.is_evenly_divided() and result.is_within_reach() }
   claim if succeeds { result.links(index, described.wires[index], positions) }
   claim if succeeds { result.is_fed_as(index, described.feed) }
+  claim if succeeds {
+    result.feeds() == if index == described.feed.wire { 1 } else { 0 }
+  }
 
   wire = described.wires[index]
   from = End { node: :point(wire.from), position: positions[wire.from] }
@@ -222,6 +230,7 @@ fn cut_rod(described: Description, index: Size, positions: [Position]) -> Rod {
     is_feed: fed == at,
   })
 
+  proof one_mark_counts_once(segments, fed else -1)
   Rod { length, diameter: wire.diameter, segments }
 }
 
@@ -260,6 +269,8 @@ pub fn lay_out(described: Description, values: [F64]) -> Antenna {
   positions = described.positions(values)
   var rods = List<Rod>(), total = 0
   for index, wire in described.wires {
+    invariant rods.sum(rod => rod.feeds()) == if index > described.feed.wire { 1 } else { 0 }
+
     rod = cut_rod(described, index, positions)
     total += rod.segments.size
     if total > max_count { fail Refusal { wire: wire.name, fault: :too_many_segments } }
@@ -270,7 +281,13 @@ pub fn lay_out(described: Description, values: [F64]) -> Antenna {
   Antenna { band: described.band, rods }
 }
 
-pub fn Antenna.segments(self) -> List<Segment> { @rods.flat_map(rod => rod.segments) }
+pub fn Antenna.segments(self) -> List<Segment> {
+  claim identical(result, @rods.flat_map(rod => rod.segments))
+  claim result.count(segment => segment.is_feed) == 1
+
+  proof feeds_add_up(@rods)
+  @rods.flat_map(rod => rod.segments)
+}
 
 pub fn Segment.axis(self) -> Position { @end.position - @start.position }
 
@@ -289,15 +306,4 @@ pub proof fn rounding_keeps_segments_equal(built: Antenna, index: Size, at: Size
 
   prove built.rods[index].is_evenly_divided() and built.rods[index].is_within_reach()
   share_is_near(first, last, segments[at], at, segments.size)
-}
-
-proof fn share_is_near(first: Position, last: Position, part: Segment, at: Size, count: Count) {
-  require is_within(first, 1e9), is_within(last, 1e9), at < count
-
-  spec start = if at == 0 { first } else { first.mix(last, F64(at) / F64(count)) }
-  spec end = if at + 1 == count { last } else { first.mix(last, F64(at + 1) / F64(count)) }
-
-  require identical(part.start.position, start), identical(part.end.position, end)
-
-  claim is_within(part.axis() - (last - first) / F64(count), 1e-5)
 }

@@ -28,12 +28,14 @@ type Correction { first: Size, second: Size, coupling: Coupling }
 // All of an antenna's equations that's the same at every frequency.
 pub type Model {
   top_megahertz: F64,
-  segments: List<Segment>,
+  pub readonly segments: List<Segment>,
   feed: Size,
   triangles: Size,
   halves: List<List<Half>>,  // For each segment.
   corrections: List<Correction>,
 }
+  claim @feed < @segments.size
+  claim every at, segment in @segments { segment.is_feed == (at == @feed) }
 
 // A segment's current in amperes, for one volt at the feed. It's linear between the two ends.
 pub data Current { segment: Segment, at_start: Complex, at_end: Complex }
@@ -79,6 +81,8 @@ fn place_triangles(segments: [Segment]) -> (Size, List<List<Half>>) {
 }
 
 pub fn Model.new(built: Antenna) -> Model {
+  claim identical(result.segments, built.segments())
+
   segments = built.segments()
   feed = segments.find_where(segment => segment.is_feed) else panic("an Antenna has a feed")
   (triangles, halves) = place_triangles(segments)
@@ -137,6 +141,11 @@ fn Model.impedances(self, k: F64) -> Matrix {
 
 // One volt is spread evenly along the feed, where a half's mean height is a half.
 fn Model.voltages(self) -> List<Complex> {
+  // No triangle is driven unless it crosses the feed.
+  claim every triangle, voltage in result {
+    voltage == Complex {} or any half in @halves[@feed] { half.triangle == triangle }
+  }
+
   var voltages = List.filled(@triangles, Complex {})
   for half in @halves[@feed] { voltages[half.triangle].re += half.sign / 2.0 }
   voltages
@@ -151,6 +160,19 @@ fn Model.current(self, segment: Size, heights: [Complex]) -> Current {
 pub fn Model.solve(self, megahertz: F64) -> Solution {
   // The segments' lengths were only checked up to the top of the band.
   require 0.0 < megahertz <= @top_megahertz
+  claim if succeeds { identical(result.megahertz, megahertz) }
+  claim if succeeds {
+    identical(result.currents.map(current => current.segment), @segments)
+  }
+
+  // The impedance is one volt over the current in the middle of the segment that's marked as fed.
+  claim if succeeds {
+    every current in result.currents {
+      if current.segment.is_feed {
+        identical(result.impedance, Complex { re: 1.0 } / current.at(0.5))
+      }
+    }
+  }
 
   heights = @impedances(wavenumber(megahertz)).solve(@voltages()) else fail NoSolution { megahertz }
   currents = List.filled_by(@segments.size, segment => @current(segment, heights))

@@ -100,3 +100,14 @@ test "current is shared out at a joint, and is zero at a free end" {
 test "an antenna that's too small to radiate is refused" {
   expect solved(square_loop(0.1, "diameter 0.001")) fails NoSolution { .. }
 }
+
+test "only the named segment is driven" {
+  // A wire is the same from either end, and off its middle it has a higher resistance.
+  rod = dipole(480.0, "diameter 2 segments 9")
+  number = each(1..5)
+  near_start = solved(rod.replace("feed rod", "feed rod segment {number}"))
+  near_end = solved(rod.replace("feed rod", "feed rod segment {10 - number}"))
+  expect near_start.currents[number - 1].segment.is_feed
+  expect (near_start.impedance - near_end.impedance).abs() < 1e-4 * near_end.impedance.abs()
+  expect near_start.impedance.re > ohms(rod.replace("feed rod", "feed rod segment {number + 1}")).re
+}
