@@ -10,8 +10,19 @@ pub type Design {
   pub readonly swept: Sweep,
 }
 
+// Only claims call this. To them it's also none if the sweep would panic.
+fn fresh_sweep(built: Antenna, cable_ohms: F64) -> Sweep? {
+  sweep.across_band(built, cable_ohms) catch _ { none }
+}
+
+// Whether the antenna is the described one at these dimensions, and the figures are what it gives
+// with the described cable.
 pub spec fn Design.follows(self, described: Description) -> Bool {
-  @built.follows(described, @values) and @swept.covers(described.band)
+  opaque
+  @built.follows(described, @values)
+    and @swept.covers(described.band)
+    and fresh_sweep(@built, described.cable_ohms) is some(fresh)
+    and identical(@swept, fresh)
 }
 
 pub fn assess(described: Description, values: [F64]) -> Design {

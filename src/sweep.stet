@@ -3,7 +3,7 @@ import parallel
 import ./antenna { Antenna }
 import ./complex { Complex }
 import ./description { Band }
-import ./moments { Model }
+import ./moments { Model, Solution }
 import ./pattern
 
 // Gains and losses are ratios of power. `delivered` is the share that mismatch leaves.
@@ -54,8 +54,23 @@ fn delivered_share(impedance: Complex, cable_ohms: F64) -> F64 {
   4.0 * impedance.re * cable_ohms / (impedance + Complex { re: cable_ohms }).abs_squared()
 }
 
+// Whether each figure comes from this solution and this cable.
+spec fn Reading.is_from(self, solution: Solution, cable_ohms: F64) -> Bool {
+  identical(@megahertz, solution.megahertz)
+    and identical(@impedance, solution.impedance)
+    and identical(@swr, standing_wave_ratio(solution.impedance, cable_ohms))
+    and identical(@delivered, delivered_share(solution.impedance, cable_ohms))
+    and identical(@forward_gain, pattern.gain(solution, pattern.forward))
+    and identical(@backward_gain, pattern.gain(solution, -pattern.forward))
+}
+
+spec fn Reading.is_of(self, model: Model, cable_ohms: F64) -> Bool {
+  model.solve(@megahertz) returns solution and @is_from(solution, cable_ohms)
+}
+
 fn take_reading(model: Model, megahertz: F64, cable_ohms: F64) -> Reading {
   claim if succeeds { identical(result.megahertz, megahertz) }
+  claim if succeeds { result.is_of(model, cable_ohms) }
 
   solution = model.solve(megahertz)
   Reading {
@@ -87,8 +102,19 @@ pub spec fn Sweep.covers(self, band: Band) -> Bool {
     and @readings[band.checks - 1].megahertz == band.high
 }
 
+// Whether there's a reading for each frequency to check, and it's what solving this antenna there
+// gives with this cable.
+pub spec fn Sweep.is_of(self, built: Antenna, cable_ohms: F64) -> Bool {
+  model = Model.new(built)
+  checked = frequencies(built.band)
+  @readings.size == checked.size and every at, reading in @readings {
+    identical(reading.megahertz, checked[at]) and reading.is_of(model, cable_ohms)
+  }
+}
+
 pub fn across_band(built: Antenna, cable_ohms: F64) -> Sweep {
   claim if succeeds { result.covers(built.band) }
+  claim if succeeds { result.is_of(built, cable_ohms) }
 
   model = Model.new(built)
   judge(

@@ -8,6 +8,22 @@ test "frequencies are evenly spaced, and include both ends of the band" {
   expect frequencies(Band { low: 450.0, high: 450.0, checks: 1 }) == [450.0]
 }
 
+// The solver panics above the band, so rounding mustn't take a frequency past its end.
+test "frequencies never go down or leave the band, however narrow it is" (
+  start: u32,
+  floats_wide: u8,
+  scale: u8,
+  extra_checks: u8,
+) {
+  low = (F64(start) + 1.0) / 7.0
+  high = F64.from_bits(low.bits() + (u64(floats_wide) << (scale % 48)))
+  band = Band { low, high, checks: Int(extra_checks) + 2 }
+  checked = frequencies(band)
+  expect checked[0] == low and checked.last() == high
+  for at in 1..checked.size { expect checked[at - 1] <= checked[at] }
+  expect low <= band.middle() <= high
+}
+
 test "a resistor's SWR is its ratio to the cable" {
   expect standing_wave_ratio(Complex { re: 50.0 }, 50.0) == 1.0
   expect standing_wave_ratio(Complex { re: 100.0 }, 50.0) == 2.0

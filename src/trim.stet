@@ -55,6 +55,8 @@ spec fn is_no_worse(after: Design, before: Design, swr_goal: F64) -> Bool {
 
 // Returns none for dimensions whose model is refused, which the search steers away from.
 fn try_proposal(described: Description, ranges: [Range], proposal: [F64]) -> Design? {
+  claim if result is some(candidate) { candidate.follows(described) }
+
   values = List.filled_by(ranges.size, at => as_cut(proposal[at], ranges[at]))
   design.assess(described, values) catch _ { none }
 }
@@ -73,10 +75,14 @@ pub fn improve(described: Description, start: Design) -> Design {
   goal = described.swr_goal
   var best = start, seeker = Search.new(ranges)
   while not seeker.is_done() {
+    invariant if start.follows(described) { best.follows(described) }
+
     proposals = seeker.propose()
     outcomes = parallel.map(proposals, proposal => try_proposal(described, ranges, proposal))
     var costs = List<F64>()
     for outcome in outcomes {
+      invariant if start.follows(described) { best.follows(described) }
+
       candidate = outcome else {
         costs.push(F64.infinity())
         continue
