@@ -28,6 +28,30 @@ table Exit    | code: u8 {
 }
 
 fn run(options: Options, text: Str) -> (Text, Exit) {
+  // The report is on the description that was read, with every dimension in its range.
+  claim before report.on_design(described, shown, _) {
+    identical(described, parser.parse(text))
+      and trim.is_in_range(shown.values, described.dimensions)
+  }
+
+  // `solve` reports on the engineer's own design, and `trim` on one that's no worse.
+  claim before report.on_design(described, shown, _) {
+    own = design.assess(described, described.values())
+    match options.command {
+      :solve(_) => identical(shown, own)
+      :trim(_) => trim.is_no_worse(shown, own, described.swr_goal)
+    }
+  }
+
+  // That report ends the output, and a trim misses the goal just when one of its frequencies does.
+  claim if succeeds {
+    any report.on_design(described, shown, _) returned printed {
+      is_met = shown.swept.readings.all(reading => reading.swr <= described.swr_goal)
+      exit: Exit = if is_met or options.command is :solve(_) { :done } else { :goal_missed }
+      result.0.ends_with(printed) and result.1 == exit
+    }
+  }
+
   described = parser.parse(text)
   start = design.assess(described, described.values())
   match options.command {
@@ -46,6 +70,13 @@ fn stop(exit: Exit, message: Str) -> u8 {
 }
 
 fn main() -> u8 {
+  // What's printed is just what `run` gave, and a model that's refused gets no figures.
+  claim every run(_, _) returned ran {
+    result == 3 or (io.printed() == ran.0.bytes and result == ran.1.code)
+  }
+
+  claim if run failed _ { result == 1 and io.printed() == "" }
+
   options = cli.read<Options>("antenna") catch e { return cli.report(e) }
   :solve(file) | :trim(file) = options.command
   text = io.read_text(file.path()) catch e { return stop(:unreadable, "{e}") }

@@ -39,13 +39,13 @@ fn as_cut(length: F64, range: Range) -> F64 {
   if rounded > range.high { range.high } else if rounded >= range.low { rounded } else { range.low }
 }
 
-spec fn is_in_range(values: [F64], dimensions: [Dimension]) -> Bool {
+pub spec fn is_in_range(values: [F64], dimensions: [Dimension]) -> Bool {
   values.size == dimensions.size
     and every at, dimension in dimensions { dimension.low <= values[at] <= dimension.high }
 }
 
 // A design that met the goal still does, with no less gain, and any other is matched no worse.
-spec fn is_no_worse(after: Design, before: Design, swr_goal: F64) -> Bool {
+pub spec fn is_no_worse(after: Design, before: Design, swr_goal: F64) -> Bool {
   if before.swept.worst_match.swr <= swr_goal {
     after.swept.worst_match.swr <= swr_goal and after.net_gain() >= before.net_gain()
   } else {

@@ -18,3 +18,11 @@ expect_text trimmed 'Least forward gain (dBi)    7.58   8.72'
 "$PROGRAM" trim "$examples/quad.txt" > trimmed
 expect_text trimmed 'Least forward gain, after the loss: 7.83 dBi'
 expect_text trimmed 'Join at f3: driven_left, driven_top.'
+
+# A report that couldn't be written mustn't pass for one that was.
+if [ -w /dev/full ]; then
+  code=0
+  "$PROGRAM" solve "$examples/yagi.txt" > /dev/full 2> errors || code=$?
+  test "$code" = 3
+  expect_text errors 'antenna: output was lost'
+fi
