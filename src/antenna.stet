@@ -234,7 +234,33 @@ fn cut_rod(described: Description, index: Size, positions: [Position]) -> Rod {
   Rod { length, diameter: wire.diameter, segments }
 }
 
+// The space that a wire takes up, as its segments show it.
+spec fn Rod.tube(self, wire: Wire) -> Tube {
+  first = @segments[0]
+  Tube {
+    ends: [first.start.position, @segments[@segments.size - 1].end.position],
+    joints: [wire.from, wire.to],
+    radius: first.radius,
+    segment_length: @length / F64(@segments.size),
+  }
+}
+
+spec fn are_apart(wires: [Wire], rods: [Rod]) -> Bool {
+  every at, rod in rods {
+    every earlier in 0..at {
+      rod.tube(wires[at]).is_apart_from(rods[earlier].tube(wires[earlier]))
+    }
+  }
+}
+
 fn check_clearance(wires: [Wire], rods: [Rod], positions: [Position]) {
+  proved require rods.size == wires.size
+  proved require every at, rod in rods {
+    rod.links(at, wires[at], positions) and rod.is_evenly_divided()
+  }
+
+  claim succeeds == are_apart(wires, rods)
+
   tubes = List.filled_by(wires.size, at => Tube {
     ends: [positions[wires[at].from], positions[wires[at].to]],
     joints: [wires[at].from, wires[at].to],
@@ -260,6 +286,7 @@ pub spec fn Antenna.follows(self, described: Description, values: [F64]) -> Bool
     and every index, rod in @rods {
       rod.links(index, described.wires[index], described.positions(values))
     }
+    and are_apart(described.wires, @rods)
 }
 
 // `values` has a length for each of the description's dimensions.

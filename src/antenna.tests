@@ -1,3 +1,4 @@
+import random
 import ./models { dipole, element, meter_band, square_loop }
 import ./parser
 
@@ -126,5 +127,81 @@ test "a slanted wire is refused, or has no segment too long or too short" (
   for segment in built.segments() {
     expect segment.radius * 2.0 == thickness
     expect 2.0 * thickness - 1e-6 <= segment.axis().length() <= 100.0 + 1e-6
+  }
+}
+
+// Two wires from one point: 400 mm along x in `count` segments, and 100 mm out to `tip` in 5.
+fn fork(count: Int, tip: Str) -> Text {
+  wires = [
+    "wire long from {each("hub to far", "far to hub")} diameter 2 segments {count}",
+    "wire short from {each("hub to tip", "tip to hub")} diameter 2 segments 5",
+  ]
+  first = each(0, 1)
+  """
+    {meter_band}
+    point hub at 0, 0, 0
+    point far at 400, 0, 0
+    point tip at {tip}, 0
+    {wires[first]}
+    {wires[1 - first]}
+    feed short
+    """
+}
+
+// In each refused fork, just one wire's first segment ends within 2 mm of the other's axis.
+test "a fork is refused if either wire's first segment is still touching the other" {
+  (count, tip, is_apart) =
+    each((5, "100, 9", false), (5, "100, 11", true), (40, "100, 19", false), (40, "100, 21", true))
+  text = fork(count, tip)
+  if is_apart {
+    expect refusal_of(text) == "accepted"
+  } else {
+    expect laid_out(text) fails Refusal { fault: :touches(_), .. }
+  }
+}
+
+test "a wire is checked against every earlier one, each at its own thickness" {
+  others =
+    element("thick", 100.0, 400.0, "diameter 10") + element("far", 300.0, 400.0, "diameter 2")
+  start = dipole(500.0, "diameter 2") + others
+  expect refusal_of(start + element("last", 106.1, 400.0, "diameter 2")) == "accepted"
+  (x, touched) = each((-1.9, "rod"), (105.9, "thick"), (301.9, "far"))
+  expect refusal_of(start + element("last", x, 400.0, "diameter 2"))
+    == "wire last: it touches {touched}, and wires may only meet at an end point that both name"
+}
+
+fn samples(rod: Rod) -> List<Position> {
+  rod.segments.flat_map(segment => List.filled_by(9, at => segment.at(F64(at) / 8.0)))
+}
+
+// Thick wires among a few points on a small grid, so that many cross, overlap or fold.
+test "in a tangle that's accepted, two wires only overlap next to a joint of theirs" (seed: u8) {
+  var rng = random.new(seed), text = "{meter_band}\nfeed w0 segment 1\n"
+  for at in 0..5 {
+    text += "point p{at} at {40 * rng.below(4)}, {40 * rng.below(4)}, {5 * rng.below(3)}\n"
+  }
+
+  for at in 0..3 {
+    options = "diameter {1 + rng.below(8)} segments {2 + rng.below(4)}"
+    text += "wire w{at} from p{at} to p{(at + 1 + rng.below(4)) % 5} {options}\n"
+  }
+
+  rods = (laid_out(text) catch Refusal(_) { return }).rods
+  for at, rod in rods {
+    for other_at, other in rods {
+      if at == other_at { continue }
+      reach = (rod.diameter + other.diameter) / 2.0
+      nodes = other.segments.flat_map(segment => [segment.start.node, segment.end.node])
+      joints = [rod.segments[0].start, rod.segments[rod.segments.size - 1].end].filter(
+        end => nodes.has(end.node)
+      )
+      allowed = max(reach, rod.segments[0].axis().length())
+      others = samples(other)
+      for point in samples(rod) {
+        if others.any(on_other => (on_other - point).length() < reach) {
+          expect joints.any(joint => (joint.position - point).length() <= allowed)
+        }
+      }
+    }
   }
 }

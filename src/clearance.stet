@@ -38,11 +38,35 @@ fn Tube.folds_onto(self, end: Int, other: Tube, other_end: Int) -> Bool {
   distance_to_axis(@ends[end] + direction * @segment_length, other.ends) <= @radius + other.radius
 }
 
-pub fn Tube.touches(self, other: Tube) -> Bool {
-  for end in 0..2 {
-    other_end = other.joints.find(@joints[end]) else continue
-    return @folds_onto(end, other, other_end) or other.folds_onto(other_end, self, end)
+// Joined wires are apart if neither folds onto the other, and any others if their surfaces are.
+pub spec fn Tube.is_apart_from(self, other: Tube) -> Bool {
+  if not @joints.any(joint => other.joints.has(joint)) {
+    return not (distance_between(@ends, other.ends) <= @radius + other.radius)
   }
 
-  distance_between(@ends, other.ends) <= @radius + other.radius
+  every end in 0..2 {
+    every other_end in 0..2 {
+      if @joints[end] == other.joints[other_end] {
+        not @folds_onto(end, other, other_end) and not other.folds_onto(other_end, self, end)
+      }
+    }
+  }
+}
+
+pub fn Tube.touches(self, other: Tube) -> Bool {
+  claim result == not @is_apart_from(other)
+
+  var is_joined = false
+  for end in 0..2 {
+    for other_end in 0..2 {
+      if @joints[end] != other.joints[other_end] { continue }
+      if @folds_onto(end, other, other_end) or other.folds_onto(other_end, self, end) {
+        return true
+      }
+
+      is_joined = true
+    }
+  }
+
+  not is_joined and distance_between(@ends, other.ends) <= @radius + other.radius
 }

@@ -71,3 +71,15 @@ test "a reflector that starts in front is moved behind" {
   expect best.values[1] < -50.0
   expect best.net_gain() > 3.0
 }
+
+test "it stops before a wire touches one that it isn't joined to" {
+  // The rod would match at about 475 mm, but a short bar crosses its line 220 mm from its middle.
+  best = trimmed(
+    dipole("400 from 300 to 600", coarse) + """
+      point a at -10, 220, 0
+      point b at 10, 220, 0
+      wire bar from a to b diameter 2 segments 2
+      """
+  )
+  expect best.values == [435.9]
+}
