@@ -87,6 +87,11 @@ fn at_most_one(statements: [Statement], keyword: Keyword) -> Statement? {
 
 fn exactly_one(statements: [Statement], keyword: Keyword) -> Statement {
   claim succeeds == (statements.count(statement => statement.keyword == keyword) == 1)
+  claim if succeeds {
+    every statement in statements {
+      if statement.keyword == keyword { identical(statement, result) }
+    }
+  }
 
   at_most_one(statements, keyword)
     else fail Mistake { line: none, message: "there has to be a line `{keyword.usage}`" }
@@ -94,10 +99,25 @@ fn exactly_one(statements: [Statement], keyword: Keyword) -> Statement {
 
 const name_chars = ascii_set_where(c => c is 'a'..='z' | 'A'..='Z' | '0'..='9' | '_')
 
+spec fn are_defined_by(names: [Text], statements: [Statement]) -> Bool {
+  names.size == statements.size and every at, statement in statements {
+    statement.words.size > 0 and statement.words[0] == names[at]
+  }
+}
+
 // Returns the name that each of these statements defines.
 fn defined_names(statements: [Statement]) -> List<Text> {
+  claim if succeeds { are_defined_by(result, statements) }
+  claim if succeeds {
+    every at, name in result {
+      every earlier in 0..at { result[earlier] != name }
+    }
+  }
+
   var names = Set<Text>()
-  for statement in statements {
+  for at, statement in statements {
+    invariant are_defined_by(names.keys(), statements[..at])
+
     name = statement.words.first() else fail statement.misworded()
     if not name[0].is_letter() or name.skip(0, name_chars) < name.size {
       fail statement.mistake("`{name}` has to be a letter, and then letters, digits or _")
@@ -152,6 +172,8 @@ fn Statement.dimension(self) -> Dimension {
 }
 
 fn Statement.point(self, dimension_names: [Text]) -> Point {
+  claim if succeeds { @words.size > 0 and result.name == @words[0] }
+
   [name, "at", ..] = @words else fail @misworded()
   coordinates = @words[2..].join(" ")
   formulas = coordinates.split(',').map(text => formula.parse(text, dimension_names)) catch term {
@@ -162,7 +184,19 @@ fn Statement.point(self, dimension_names: [Text]) -> Point {
   Point { name, x, y, z }
 }
 
+// Whether the wire has the name that the statement gives it, and ends at the points that it names.
+spec fn Statement.describes_wire(self, wire: Wire, point_names: [Text]) -> Bool {
+  @words.size >= 5
+    and wire.name == @words[0]
+    and wire.from < point_names.size
+    and point_names[wire.from] == @words[2]
+    and wire.to < point_names.size
+    and point_names[wire.to] == @words[4]
+}
+
 fn Statement.wire(self, point_names: [Text]) -> Wire {
+  claim if succeeds { @describes_wire(result, point_names) }
+
   [name, "from", from, "to", to, "diameter", thickness, ..] = @words else fail @misworded()
   diameter = @number(thickness)
   if diameter < min_diameter {
@@ -178,7 +212,19 @@ fn Statement.wire(self, point_names: [Text]) -> Wire {
   }
 }
 
+// Whether the feed is on the wire that the statement names, and has its segment's number, if any.
+spec fn Statement.describes_feed(self, feed: Feed, wire_names: [Text]) -> Bool {
+  if feed.wire >= wire_names.size { return false }
+  match feed.segment {
+    none => @words.size == 1 and @words[0] == wire_names[feed.wire]
+    some(number) =>
+      @words.size == 3 and @words[0] == wire_names[feed.wire] and parsed_int(@words[2]) == number
+  }
+}
+
 fn Statement.feed(self, wire_names: [Text], wires: [Wire]) -> Feed {
+  claim if succeeds { @describes_feed(result, wire_names) }
+
   [name, ..] = @words else fail @misworded()
   segment = @optional_count("segment", @words[1..])
   wire = @index_of(:wire, name, wire_names)
@@ -194,6 +240,28 @@ fn Statement.feed(self, wire_names: [Text], wires: [Wire]) -> Feed {
 pub fn parse(text: Str) -> Description {
   claim if succeeds {
     split_statements(text).count(statement => statement.keyword == :feed) == 1
+  }
+
+  claim if succeeds {
+    every statement in split_statements(text) {
+      if statement.keyword == :feed {
+        statement.describes_feed(result.feed, result.wires.map(wire => wire.name))
+      }
+    }
+  }
+
+  claim if succeeds {
+    wire_lines = all_of(split_statements(text), :wire)
+    result.wires.size == wire_lines.size and every at, wire in result.wires {
+      wire_lines[at].describes_wire(wire, result.points.map(point => point.name))
+    }
+  }
+
+  // No two points share a name, so wires that name the same one are joined.
+  claim if succeeds {
+    every at, point in result.points {
+      every earlier in 0..at { result.points[earlier].name != point.name }
+    }
   }
 
   statements = split_statements(text)
