@@ -44,6 +44,12 @@ pub spec fn is_in_range(values: [F64], dimensions: [Dimension]) -> Bool {
     and every at, dimension in dimensions { dimension.low <= values[at] <= dimension.high }
 }
 
+spec fn lie_within(ranges: [Range], dimensions: [Dimension]) -> Bool {
+  ranges.size == dimensions.size and every at, range in ranges {
+    dimensions[at].low <= range.low <= range.high <= dimensions[at].high
+  }
+}
+
 // A design that met the goal still does, with no less gain, and any other is matched no worse.
 pub spec fn is_no_worse(after: Design, before: Design, swr_goal: F64) -> Bool {
   if before.swept.worst_match.swr <= swr_goal {
@@ -56,9 +62,27 @@ pub spec fn is_no_worse(after: Design, before: Design, swr_goal: F64) -> Bool {
 // Returns none for dimensions whose model is refused, which the search steers away from.
 fn try_proposal(described: Description, ranges: [Range], proposal: [F64]) -> Design? {
   claim if result is some(candidate) { candidate.follows(described) }
+  claim if result is some(candidate) and lie_within(ranges, described.dimensions) {
+    is_in_range(candidate.values, described.dimensions)
+  }
 
   values = List.filled_by(ranges.size, at => as_cut(proposal[at], ranges[at]))
   design.assess(described, values) catch _ { none }
+}
+
+fn keep_best(edit best: Design, outcomes: [Design?], swr_goal: F64) {
+  // No design that was tried is passed over for a worse one.
+  claim is_no_worse(best, old best, swr_goal)
+  claim every outcome in outcomes {
+    if outcome is some(candidate) { is_no_worse(best, candidate, swr_goal) }
+  }
+
+  claim identical(best, old best) or any outcome in outcomes { identical(outcome, some(best)) }
+
+  for outcome in outcomes {
+    candidate = outcome else continue
+    if cost(candidate, swr_goal) < cost(best, swr_goal) { best = candidate }
+  }
 }
 
 pub fn improve(described: Description, start: Design) -> Design {
@@ -72,26 +96,21 @@ pub fn improve(described: Description, start: Design) -> Design {
   ranges = List.filled_by(described.dimensions.size, index => search_range(described, index))
   if ranges.all(range => range.low == range.high) { fail NothingToTrim {} }
 
+  // Saying this once spares the prover a long search.
+  prove lie_within(ranges, described.dimensions)
   goal = described.swr_goal
   var best = start, seeker = Search.new(ranges)
   while not seeker.is_done() {
     invariant if start.follows(described) { best.follows(described) }
+    invariant is_no_worse(best, start, goal)
+    invariant if is_in_range(start.values, described.dimensions) {
+      is_in_range(best.values, described.dimensions)
+    }
 
     proposals = seeker.propose()
     outcomes = parallel.map(proposals, proposal => try_proposal(described, ranges, proposal))
-    var costs = List<F64>()
-    for outcome in outcomes {
-      invariant if start.follows(described) { best.follows(described) }
-
-      candidate = outcome else {
-        costs.push(F64.infinity())
-        continue
-      }
-
-      costs.push(cost(candidate, goal))
-      if cost(candidate, goal) < cost(best, goal) { best = candidate }
-    }
-
+    keep_best(edit best, outcomes, goal)
+    costs = outcomes.map(outcome => outcome.map(tried => cost(tried, goal)) else F64.infinity())
     seeker.learn(proposals, costs)
   }
 

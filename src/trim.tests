@@ -83,3 +83,28 @@ test "it stops before a wire touches one that it isn't joined to" {
   )
   expect best.values == [435.9]
 }
+
+test "a dimension is trimmed whichever coordinate it's in, and whichever end of a wire it moves" {
+  best = trimmed("""
+    band 295 to 305 MHz checks 3
+    cable 72 ohms
+    goal swr 1
+    dimension span 520 from 400 to 600
+    point base at 0, 0, 0
+    point tip at {each("span, 0, 0", "0, span, 0", "0, 0, span")}
+    wire rod from {each("base to tip", "tip to base")} {coarse}
+    feed rod
+    """)
+  expect best.values == trimmed(dipole("520 from 400 to 600", coarse) + "goal swr 1").values
+}
+
+test "a design that's better than any in whole tenths is left as it was described" {
+  text = dipole("520 from 400 to 600", coarse) + "goal swr 1"
+  in_tenths = trimmed(text)
+  described = parser.parse(text)
+  nearby =
+    List.filled_by(19, at => design.assess(described, [in_tenths.values[0] + F64(at - 9) / 100.0]))
+  finer = nearby.min_by(candidate => candidate.swr()) else panic("there are 19")
+  expect finer.swr() < in_tenths.swr()
+  expect trimmed(text.replace("520", "{finer.values[0]}")).values == finer.values
+}
