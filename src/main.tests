@@ -1,4 +1,5 @@
 // These tests run the real main on a simulated machine.
+import random
 import server/scenarios { CommandResult, run_command, write_file }
 
 const vee: Str = embed "../test/vee.txt"
@@ -138,5 +139,72 @@ test "the break for the feed is in the named segment, from the wire's first poin
     write_file("plane", ground_plane.replace("whip segment 1", feed))
     expect run_command("solve plane").stdout
       .contains("\nFeed: break {line}.\nJoin at hub: east, whip, west.\n\n")
+  })
+}
+
+// A bent wire and a loose one, of any thickness and count, at whole tenths of a millimeter.
+fn odd_antenna(seed: u8) -> Text {
+  var rng = random.new(seed)
+  options =
+    List.filled_by(3, _ => "diameter {F64(1 + rng.below(40)) / 8.0} segments {4 + rng.below(3)}")
+  offsets = List.filled_by(6, _ => F64(rng.below(1500)) / 10.0)
+  """
+    band 160 to 163 MHz checks 3
+    cable 75 ohms
+    dimension arm 400 from 350 to 500
+    point low at {offsets[0]}, {offsets[1]}, -420
+    point bend at 0, 0, 0
+    point high at -{offsets[2]}, {offsets[3]}, arm
+    point c at -300, {offsets[4]}, -300
+    point d at -400, -{offsets[5]}, 300
+    wire loose from d to c {options[0]}
+    wire lower from {if rng.chance(0.5) { "low to bend" } else { "bend to low" }} {options[1]}
+    wire upper from bend to high {options[2]}
+    feed {if rng.chance(0.5) { "lower" } else { "upper" }} segment {1 + rng.below(4)}
+    """
+}
+
+// Describes the antenna that someone would build from just this report's cutting list.
+fn as_built(printed: Str) -> Text {
+  lines = printed.lines()
+  heading = lines.find("CUTTING LIST (mm)") else panic("a report has a cutting list")
+  var text = "band 160 to 163 MHz checks 3\ncable 75 ohms\n", points = Set<Text>()
+  for line in lines[heading + 2..] {
+    words = line.replace("(", "").replace(")", "").replace(",", "").words().map(word => copy word)
+    if words is ["Feed:", "break", wire, _, "mm", "from", _, "in", "segment", number] {
+      return "{text}{points.keys().join("\n")}\nfeed {wire} segment {number.trim_suffix(".")}"
+    }
+
+    [name, length, diameter, count, from, x1, y1, z1, to, x2, y2, z2] = words else panic("a row")
+    offsets = [(x1, x2), (y1, y2), (z1, z2)].map(((a, b)) => number_in(b) - number_in(a))
+    expect number_in(length).is_near(offsets[0].hypot(offsets[1]).hypot(offsets[2]), 0.0501)
+    points.add("point {from} at {x1}, {y1}, {z1}")
+    points.add("point {to} at {x2}, {y2}, {z2}")
+    text += "wire {name} from {from} to {to} diameter {diameter} segments {count}\n"
+  }
+
+  panic("a cutting list has a feed")
+}
+
+fn number_in(word: Str) -> F64 { word.to_float() else panic("`{word}` is a number") }
+
+test "an antenna that's built from the cutting list gives the same report" with scenarios {
+  with_tool(() => {
+    seed = each(0..12)
+    command = if seed < 3 { "trim" } else { "solve" }
+    write_file("odd", odd_antenna(u8(seed)))
+    printed = run_command("{command} odd --currents").stdout
+    write_file("built", as_built(printed))
+    rebuilt = run_command("solve built --currents")
+    expect rebuilt.exit_code == 0 and printed.ends_with(rebuilt.stdout)
+  })
+}
+
+test "trim marks a dimension that stopped at either end of its range, unless it's fixed"
+    with scenarios {
+  with_tool(() => {
+    write_file("long", vee.replace("420 from 300 to 500", "480 from 460 to 500\ndimension spare 7"))
+    rows = run_command("trim long").stdout.lines()[2..4].map(row => row.words().list().join(" "))
+    expect rows == ["arm (mm) 480 460 at the end of its range", "spare (mm) 7 7"]
   })
 }

@@ -258,3 +258,10 @@ test "a printed SWR is never better than the real one, nor over a hundredth wors
   printed = swr(ratio).to_float() else panic("an SWR is a number")
   expect ratio <= printed < ratio + 0.01
 }
+
+test "the outer ring is above the peak of both plots" {
+  flat = List.filled(360, 1.0)
+  strong = List.filled_by(360, degrees => if degrees == 90 { 11.0 } else { 1.0 })
+  expect pattern_plots(flat, strong).contains("The outer ring is 11 dBi")
+  expect pattern_plots(strong, flat).contains("The outer ring is 11 dBi")
+}
