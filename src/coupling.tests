@@ -68,3 +68,32 @@ test "a segment's coupling to itself matches the closed form, however thin it is
   exact = 2.0 / 25.0 * ((25.0 / radius).asinh() - (25.0.hypot(radius) - radius) / 25.0)
   expect computed(only, only, 0.0).total().re.is_near(exact, 1e-5 * exact)
 }
+
+// The long one is a tenth of a wavelength, where four samples of the phase are at their roughest.
+test "a short segment near the end of a long one matches the definition, in either order" {
+  long = segment(origin, vec3(100.0, 0.0, 0.0), 1.0)
+  short = segment(vec3(90.0, 6.0, 0.0), vec3(94.0, 6.0, 0.0), 1.0)
+  (first, second) = each((long, short), (short, long))
+  expected = by_brute_force(first, second, tau / 1000.0)
+  found = computed(first, second, tau / 1000.0).ramps
+  for a in 0..2 {
+    for b in 0..2 {
+      expect (found[a][b] - expected[a][b]).abs() < 2e-3 * expected[a][b].abs()
+    }
+  }
+}
+
+// The integral of 1 / R over a rectangle, from a point that's a small gap above one corner.
+fn over_rectangle(a: F64, b: F64, gap: F64) -> F64 {
+  a * (b / a).asinh() + b * (a / b).asinh() - gap * tau / 4.0
+}
+
+test "thin segments that cross closely match the closed form" {
+  crossing = segment(vec3(9.0, -10.0, 0.004), vec3(9.0, 15.0, 0.004), 0.001)
+  gap = 0.004.hypot(0.001)
+  quarters = [(9.0, 10.0), (9.0, 15.0), (16.0, 10.0), (16.0, 15.0)]
+  exact = quarters.sum(((a, b)) => over_rectangle(a, b, gap)) / (25.0 * 25.0)
+  expect computed(segment(origin, tip, 0.001), crossing, 0.0)
+    .total().re
+    .is_near(exact, 1e-5 * exact)
+}

@@ -10,6 +10,22 @@ test "a zero on the diagonal is swapped away" {
   expect real_matrix([[0.0, 1.0], [1.0, 0.0]]).solve(one_and_two) == one_and_two.reversed()
 }
 
+test "a tiny pivot is passed over, in any column" {
+  size = 4
+  tiny = each(0..size - 1)
+
+  // Taking 1e-20 as a pivot would round away all of the equation below it.
+  var matrix = Matrix.zero(size)
+  for at in 0..size {
+    matrix.add(at, at, Complex { re: if at == tiny { 1e-20 } else { 1.0 } })
+  }
+
+  matrix.add(tiny, tiny + 1, Complex { re: 1.0 })
+  matrix.add(tiny + 1, tiny, Complex { re: 1.0 })
+  right = List.filled_by(size, at => Complex { re: if at == tiny + 1 { 2.0 } else { 1.0 } })
+  expect matrix.solve(right) == List.filled(size, Complex { re: 1.0 })
+}
+
 test "a singular matrix has no solution" {
   expect real_matrix([[1.0, 2.0], [2.0, 4.0]]).solve(one_and_two) is none
 }

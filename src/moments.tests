@@ -111,3 +111,25 @@ test "only the named segment is driven" {
   expect (near_start.impedance - near_end.impedance).abs() < 1e-4 * near_end.impedance.abs()
   expect near_start.impedance.re > ohms(rod.replace("feed rod", "feed rod segment {number + 1}")).re
 }
+
+test "every wire of a joint takes part in it, however many meet and whichever way they run" {
+  radials = each(1..6)
+  inward = each(0, 0b010101, 0b101010, 0b111111)
+  var text = "{meter_band}\npoint hub at 0, 0, 0\nfeed w{each(0, radials)} segment 2\n"
+  for at in 0..=radials {
+    angle = tau * F64(at) / F64(radials + 1)
+    (x, y) = ((200.0 * angle.cos()).round(), (200.0 * angle.sin()).round())
+    route = if ((inward >> at) & 1) == 1 { "p{at} to hub" } else { "hub to p{at}" }
+    text += "point p{at} at {x}, {y}, {20 * at}\nwire w{at} from {route} diameter 2 segments 3\n"
+  }
+
+  var leaving = List<Complex>()
+  for current in solved(text).currents {
+    if current.segment.start.node == :point(0) { leaving.push(current.at_start) }
+    if current.segment.end.node == :point(0) { leaving.push(-current.at_end) }
+  }
+
+  expect leaving.size == radials + 1
+  expect leaving.all(amperes => amperes.abs() > 1e-5)
+  expect leaving.sum(amperes => amperes.re).hypot(leaving.sum(amperes => amperes.im)) < 1e-12
+}
