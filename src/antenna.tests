@@ -205,3 +205,33 @@ test "in a tangle that's accepted, two wires only overlap next to a joint of the
     }
   }
 }
+
+test "the usual count follows the top of a wide band" {
+  expect counts(dipole(490.0, "diameter 2").replace(meter_band, "band 30 to 299.792458 MHz"))
+    == [21]
+}
+
+test "a single segment may be joined at either end" {
+  stub = "point tip at 50, 250, 0\nwire stub from {each("rod_right to tip", "tip to rod_right")}"
+  expect counts("{dipole(500.0, "diameter 2")}{stub} diameter 2 segments 1") == [21, 1]
+  expect refusal_of(dipole(50.0, "diameter 2 segments 1"))
+    == "wire rod: it's joined to nothing, so it needs at least 2 segments to carry current"
+}
+
+test "a model may have 100,000 segments, and reach a billion mm at either end of a wire" {
+  expect counts(
+    dipole(500.0, "diameter 2") + element("other", 200.0, 1e6, "diameter 2 segments 99979")
+  ) == [21, 99_979]
+  edge = """
+    {meter_band}
+    point a at 999999500, 0, 0
+    point b at 1000000000, 0, 0
+    wire rod from {each("a to b", "b to a")} diameter 2
+    feed rod
+    """
+  expect refusal_of(edge) == "accepted"
+  expect laid_out(edge.replace("1000000000", "1000000000 + 1")) fails Refusal {
+    fault: :too_far,
+    ..,
+  }
+}

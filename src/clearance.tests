@@ -44,3 +44,9 @@ test "joined wires touch only if they fold onto each other" {
   expect base.touches(tube(vec3(100.0, 15.0, 0.0), origin, [2, 0]))
   expect base.touches(tube(vec3(100.0, 0.0, 0.0), origin, [1, 0]))
 }
+
+test "a thin wire may leave a thick one at a right angle, but not lean over it" {
+  thick = Tube { ..base, radius: 20.0, segment_length: 100.0 }
+  expect not thick.touches(tube(origin, vec3(0.0, 100.0, 0.0), [0, 2]))
+  expect thick.touches(tube(origin, vec3(1.0, 100.0, 0.0), [0, 2]))
+}

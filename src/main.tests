@@ -208,3 +208,20 @@ test "trim marks a dimension that stopped at either end of its range, unless it'
     expect rows == ["arm (mm) 480 460 at the end of its range", "spare (mm) 7 7"]
   })
 }
+
+test "trim refuses a model that's refused as described, or that has nothing to trim"
+    with scenarios {
+  with_tool(() => {
+    // A shorter arm in its range would be allowed.
+    write_file("coarse", vee.replace("segments 4", "segments 2"))
+    expect run_command("trim coarse") == failure(
+      1,
+      "coarse: wire west: its segments of 214.159 mm are too long: a tenth of the shortest wavelength is 183.922 mm",
+    )
+    write_file("fixed", two_elements)
+    expect run_command("trim fixed") == failure(
+      1,
+      "fixed: there's nothing to trim: place a point by a `dimension NAME LENGTH from LOW to HIGH`",
+    )
+  })
+}

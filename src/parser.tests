@@ -96,3 +96,15 @@ test "a damaged description is read or refused" (position: u16, new_byte: u8?) {
   described = parse(bytes.utf8_lossy()) catch _ { return }
   expect described.feed.wire < described.wires.size
 }
+
+test "the ends of each number's range are allowed" {
+  described = parse("goal swr 1\n" + dipole.replace("diameter 6", "diameter 0.001 segments 100000"))
+  expect described.swr_goal == 1.0
+  expect described.wires[0].diameter == 0.001 and described.wires[0].segments == 100_000
+}
+
+test "a line that stops short is refused" {
+  expect mistake_in("cable 75\n{dipole}") == "line 1: expected `cable IMPEDANCE ohms`"
+  expect mistake_in("goal 2\n{dipole}") == "line 1: expected `goal swr RATIO`"
+  expect mistake_with("feed rod", "feed") == "line 7: expected `feed WIRE [segment NUMBER]`"
+}
