@@ -11,10 +11,10 @@ test "a zero on the diagonal is swapped away" {
 }
 
 test "a tiny pivot is passed over, in any column" {
-  size = 4
-  tiny = each(0..size - 1)
+  size = 5
+  tiny = each(0..size - 2)
 
-  // Taking 1e-20 as a pivot would round away all of the equation below it.
+  // Taking either 1e-20 as the pivot would round away the equation between them.
   var matrix = Matrix.zero(size)
   for at in 0..size {
     matrix.add(at, at, Complex { re: if at == tiny { 1e-20 } else { 1.0 } })
@@ -22,6 +22,7 @@ test "a tiny pivot is passed over, in any column" {
 
   matrix.add(tiny, tiny + 1, Complex { re: 1.0 })
   matrix.add(tiny + 1, tiny, Complex { re: 1.0 })
+  matrix.add(size - 1, tiny, Complex { re: 1e-20 })
   right = List.filled_by(size, at => Complex { re: if at == tiny + 1 { 2.0 } else { 1.0 } })
   expect matrix.solve(right) == List.filled(size, Complex { re: 1.0 })
 }
