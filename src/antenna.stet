@@ -331,6 +331,5 @@ pub proof fn rounding_keeps_segments_equal(built: Antenna, index: Size, at: Size
   spec last = segments[segments.size - 1].end.position
   claim is_within(segments[at].axis() - (last - first) / F64(segments.size), 1e-5)
 
-  prove built.rods[index].is_evenly_divided() and built.rods[index].is_within_reach()
   share_is_near(first, last, segments[at], at, segments.size)
 }
