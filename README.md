@@ -50,26 +50,49 @@ worst SWR goes from 1.50 to 1.62. So cut a little long, and finish with a meter.
 
 ## What's proved
 
-For any description and any dimensions, whether yours or the trimmer's:
+For any description and any dimensions, whether yours or the trimmer's. These proofs are about the
+runs that finish: they don't rule out a crash, or that a good model is refused.
 
-- A description is accepted only if it has exactly one `feed` line. Exactly one segment is marked as
-  the feed, and it's the one that the description names.
-- Each wire is an unbroken chain of segments between its two points, so wires that share a point
-  stay joined.
-- Every wire's length, divided by its count of segments, is within the two limits above, and the
-  test of those limits refuses no length that's within them.
-- The worst SWR is the highest of those at the frequencies checked, and the least gain is the
-  lowest. Both ends of the band are among those frequencies.
-- Trimming keeps each dimension in its range. A design that met the goal still meets it, with no
-  less gain, and any other is matched no worse.
+- **The feed.** A description is accepted only if it has exactly one `feed` line. Just one of the
+  solver's segments is marked as the feed, and it's the one that the line names. The impedance comes
+  from that segment's current, and the cutting list says to break the wire in its middle.
+- **Joints.** Each wire is an unbroken chain of segments between the two points that it names, so
+  wires that name the same point stay joined.
+- **Touching.** A model is accepted only if every pair of wires passes the check for touching, with
+  the ends, thickness and segment length that the solver is given. Joined wires are checked from
+  both sides. The check's geometry is only tested.
+- **Segments.** Every wire's length, divided by its count of segments, is within the two limits
+  above, and the test of those limits refuses no length that's within them. The solver's segments
+  have their wire's radius, and each spans an equal share of it, to 0.00001 mm in each coordinate.
+- **The match.** The `Worst SWR` line gives the highest SWR of the frequencies checked, and says that
+  the goal is met just when it's met at all of them. The `Least forward gain` line gives the lowest
+  gain. Both ends of the band are among those frequencies.
+- **Whose figures they are.** The reading at each frequency comes from solving the antenna that the
+  cutting list is made from, with your cable.
+- **Trimming.** `solve` reports on your own dimensions, and `trim` on some within your ranges. A
+  design that met the goal still meets it, with no less gain, and any other is matched no worse.
+- **The command.** Unless output is lost, that report ends what's printed, and the exit code is 4
+  just when a trimmed design misses the goal. A refused model prints no figures, and exits with 1.
 
 ## What's only tested
 
-- The physics, including that the solver drives the marked feed and carries current through joints.
-  Impedances are compared with NEC-2's dipole example and with textbook formulas for a short dipole,
-  a small loop, a transmission line and a folded dipole. Gains are compared with the NBS's measured
-  Yagis. Random tangles of wire have to radiate the power that they're fed.
-- Reading the description's words, accepting good models, spacing segments and frequencies evenly,
-  and printing the report.
-- Finding wires that touch. That check runs on every model that's tried.
-- That trimming finds a good design. It's a search, which may miss the best one.
+- The physics, including that the solver drives the marked feed and carries current through joints,
+  and the formulas for SWR, loss and gain. Impedances are compared with NEC-2's dipole example and
+  with textbook formulas for a short dipole, a small loop, a transmission line and a folded dipole.
+  Gains are compared with the NBS's measured Yagis. Random tangles of wire have to radiate the power
+  that they're fed.
+- Splitting the description into lines and words, reading its lengths, band, cable and goal, and
+  working out where each point is. The proofs start from those.
+- That good models are accepted, and that frequencies are evenly spaced inside the band.
+- How far apart two wires are, and whether one folds onto another. Both are compared with points
+  sampled along the wires.
+- The step from a segment's coordinates to its own length being within the limits.
+- Rounding numbers for print, the report's tables and plots, and its `Join` lines. An antenna that's
+  described again from just its cutting list has to give the same report.
+- That trimming finds a good design. It's a search, which may miss the best one. Within each of its
+  rounds, it's proved to pass over no better design.
+
+## What's checked as it runs
+
+The solver isn't run above the top of the band, where segments could be too long, and no reading has
+an SWR or a forward gain that isn't a number. Either would stop the program with 101.
