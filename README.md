@@ -71,8 +71,9 @@ runs that finish: they don't rule out a crash, or that a good model is refused.
   cutting list is made from, with your cable.
 - **Trimming.** `solve` reports on your own dimensions, and `trim` on some within your ranges. A
   design that met the goal still meets it, with no less gain, and any other is matched no worse.
-- **The command.** Unless output is lost, that report ends what's printed, and the exit code is 4
-  just when a trimmed design misses the goal. A refused model prints no figures, and exits with 1.
+- **The command.** Once it has read the file, a refused model prints no figures, and exits with 1.
+  For any other, unless output is lost, that report ends what's printed, and the exit code is 4 just
+  when a trimmed design misses the goal.
 
 ## What's only tested
 

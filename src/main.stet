@@ -70,6 +70,8 @@ fn stop(exit: Exit, message: Str) -> u8 {
 }
 
 fn main() -> u8 {
+  claim after io.read_text(_, _) returned contents { run(text: contents) called }
+
   // What's printed is just what `run` gave, and a model that's refused gets no figures.
   claim every run(_, _) returned ran {
     result == 3 or (io.printed() == ran.0.bytes and result == ran.1.code)
