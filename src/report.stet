@@ -253,11 +253,15 @@ test "each side of a pattern has its own column" {
   expect row == ["15", "10.00", "20.00", "-10.00", "-20.00"]
 }
 
-test "a printed SWR is never better than the real one, nor over a hundredth worse" (excess: u32) {
+test "a printed SWR is the least hundredth that's no better than the real one" (excess: u32) {
   ratio = 1.0 + F64(excess) / 7000.0
   printed = swr(ratio).to_float() else panic("an SWR is a number")
-  expect ratio <= printed < ratio + 0.01
+  hundredth_below = ((printed * 100.0).round() - 1.0) / 100.0
+  expect hundredth_below < ratio <= printed
 }
+
+// This is the float just above 4.31.
+expect swr(1.0 + 23_170.0 / 7000.0) == "4.32" and swr(4.31) == "4.31"
 
 test "the outer ring is above the peak of both plots" {
   flat = List.filled(360, 1.0)
