@@ -4,6 +4,7 @@ import server/scenarios { CommandResult, run_command, write_file }
 
 const vee: Str = embed "../test/vee.txt"
 const vee_report: Str = embed "../test/vee.out"
+const quad: Str = embed "../examples/quad.txt"
 
 fn with_tool(scene: fn()) {
   scenarios.run(main, autostart: false, files: [("vee", vee)], scene)
@@ -164,11 +165,13 @@ fn odd_antenna(seed: u8) -> Text {
     """
 }
 
-// Describes the antenna that someone would build from just this report's cutting list.
-fn as_built(printed: Str) -> Text {
+// Describes the antenna that someone would build from just this report's cutting list, for the same
+// band, cable and goal as the original.
+fn as_built(original: Str, printed: Str) -> Text {
+  kept = original.lines().filter(line => line.words().first() is some("band" | "cable" | "goal"))
   lines = printed.lines()
   heading = lines.find("CUTTING LIST (mm)") else panic("a report has a cutting list")
-  var text = "band 160 to 163 MHz checks 3\ncable 75 ohms\n", points = Set<Text>()
+  var text = kept.join("\n") + "\n", points = Set<Text>()
   for line in lines[heading + 2..] {
     words = line.replace("(", "").replace(")", "").replace(",", "").words().map(word => copy word)
     if words is ["Feed:", "break", wire, _, "mm", "from", _, "in", "segment", number] {
@@ -194,9 +197,26 @@ test "an antenna that's built from the cutting list gives the same report" with 
     command = if seed < 3 { "trim" } else { "solve" }
     write_file("odd", odd_antenna(u8(seed)))
     printed = run_command("{command} odd --currents").stdout
-    write_file("built", as_built(printed))
+    write_file("built", as_built(odd_antenna(u8(seed)), printed))
     rebuilt = run_command("solve built --currents")
     expect rebuilt.exit_code == 0 and printed.ends_with(rebuilt.stdout)
+  })
+}
+
+test "the quad that's built from its trimmed cutting list meets the goal too" with scenarios {
+  with_tool(() => {
+    // These are the dimensions that `trim` finds. Each corner is half a side from the middle.
+    trimmed = quad
+      .replace("170 from", "169.3 from")
+      .replace("185 from", "178.1 from")
+      .replace("130 from", "104.2 from")
+    write_file("quad", trimmed)
+    printed = run_command("solve quad").stdout
+    expect printed.contains("which meets the goal of 1.3.")
+    write_file("built", as_built(trimmed, printed))
+    rebuilt = run_command("solve built").stdout
+    expect rebuilt.contains("which meets the goal of 1.3.")
+    expect rebuilt == printed
   })
 }
 
