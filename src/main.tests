@@ -1,6 +1,7 @@
 // These tests run the real main on a simulated machine.
 import random
 import server/scenarios { CommandResult, run_command, write_file }
+import ./sweep
 
 const vee: Str = embed "../test/vee.txt"
 const vee_report: Str = embed "../test/vee.out"
@@ -165,22 +166,30 @@ fn odd_antenna(seed: u8) -> Text {
     """
 }
 
+const micron = 0.001
+
 // Describes the antenna that someone would build from just this report's cutting list, for the same
-// band, cable and goal as the original.
+// band, cable and goal as the original. The list's lengths have to agree with its positions.
 fn as_built(original: Str, printed: Str) -> Text {
   kept = original.lines().filter(line => line.words().first() is some("band" | "cable" | "goal"))
   lines = printed.lines()
   heading = lines.find("CUTTING LIST (mm)") else panic("a report has a cutting list")
   var text = kept.join("\n") + "\n", points = Set<Text>()
+  var segment_lengths = Map<Text, F64>()
   for line in lines[heading + 2..] {
     words = line.replace("(", "").replace(")", "").replace(",", "").words().map(word => copy word)
-    if words is ["Feed:", "break", wire, _, "mm", "from", _, "in", "segment", number] {
-      return "{text}{points.keys().join("\n")}\nfeed {wire} segment {number.trim_suffix(".")}"
+    if words is ["Feed:", "break", wire, distance, "mm", "from", _, "in", "segment", last] {
+      number = last.trim_suffix(".")
+      segment = segment_lengths.get(wire) else panic("the fed wire is listed")
+      expect number_in(distance).is_near(segment * (number_in(number) - 0.5), micron)
+      return "{text}{points.keys().join("\n")}\nfeed {wire} segment {number}"
     }
 
     [name, length, diameter, count, from, x1, y1, z1, to, x2, y2, z2] = words else panic("a row")
     offsets = [(x1, x2), (y1, y2), (z1, z2)].map(((a, b)) => number_in(b) - number_in(a))
-    expect number_in(length).is_near(offsets[0].hypot(offsets[1]).hypot(offsets[2]), 0.0501)
+    span = offsets[0].hypot(offsets[1]).hypot(offsets[2])
+    expect number_in(length).is_near(span, micron)
+    segment_lengths[name] = span / number_in(count)
     points.add("point {from} at {x1}, {y1}, {z1}")
     points.add("point {to} at {x2}, {y2}, {z2}")
     text += "wire {name} from {from} to {to} diameter {diameter} segments {count}\n"
@@ -201,6 +210,46 @@ test "an antenna that's built from the cutting list gives the same report" with 
     rebuilt = run_command("solve built --currents")
     expect rebuilt.exit_code == 0 and printed.ends_with(rebuilt.stdout)
   })
+}
+
+// A bent wire and a loose one, for a wavelength from 10 mm to 10 m, with points that fall anywhere.
+fn unrounded_antenna(seed: u16) -> Text {
+  var rng = random.new(seed)
+  wavelength = 10.0.pow(1.0 + 3.0 * rng.float())
+  megahertz = 299_792.458 / wavelength
+  var text = "band {megahertz * 0.99} to {megahertz} MHz checks 2\n"
+  for name, corner in [(0, 0, -4), (0, 0, 0), (0, 0, 4), (-3, 0, -4), (-3, 0, 4)] {
+    var steps = List<Text>()
+    for whole in [corner.0, corner.1, corner.2] {
+      steps.push(((F64(whole) + rng.float()) * wavelength / 20.0).to_fixed(12))
+    }
+
+    text += "point p{name} at {steps.join(", ")}\n"
+  }
+
+  options = "diameter {wavelength / 500.0} segments 5"
+  """
+    {text}
+    wire lower from p0 to p1 {options}
+    wire upper from p1 to p2 {options}
+    wire loose from p3 to p4 {options}
+    feed upper segment {1 + rng.below(5)}
+    """
+}
+
+fn readings(text: Str) -> List<sweep.Reading> {
+  design.assess(parser.parse(text), []).swept.readings
+}
+
+test "at any size, the cutting list gives the antenna whose figures are printed" (seed: u16) {
+  text = unrounded_antenna(seed)
+  described = parser.parse(text)
+  printed = report.on_design(described, design.assess(described, []), false)
+  rebuilt = readings(as_built(text, printed))
+  for at, told in readings(text) {
+    expect (rebuilt[at].impedance - told.impedance).abs() < 1e-4 * told.impedance.abs()
+    expect rebuilt[at].net_gain().is_near(told.net_gain(), 1e-4 * told.net_gain())
+  }
 }
 
 test "the quad that's built from its trimmed cutting list meets the goal too" with scenarios {
