@@ -26,8 +26,8 @@
 - Gains are for the polarization that suits the antenna best. One below -99 dBi is printed as `null`.
 - Patterns and currents are for the middle of the band.
 - A printed SWR is rounded up, to two places.
-- The cutting list rounds lengths and positions to a tenth of a millimeter, and the figures are for
-  the antenna before that rounding.
+- The cutting list gives lengths to 0.001 mm and positions to 0.000001 mm, without the zeros that
+  would end them after the first place.
 - A wire with no `segments` gets 40 for each wavelength and at least 3, or fewer if it's too thick
   for that. The fed wire gets an odd count. These counts follow the wire's length as it's trimmed.
 - A middle feed on an even count of segments is refused, and so is a lone segment joined to nothing.

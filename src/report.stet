@@ -39,8 +39,17 @@ fn ohms(impedance: Complex) -> Text {
   "{fixed(impedance.re, 1)} {sign} j{fixed(impedance.im.abs(), 1)}"
 }
 
+// Gives one place, and more if they aren't zeros.
+fn up_to(places: u8, number: F64) -> Text {
+  text = fixed(number, places).without_trailing_zeros()
+  if text.contains(".") { text } else { "{text}.0" }
+}
+
+fn cut_length(millimeters: F64) -> Text { up_to(3, millimeters) }
+
+// A trimmed design only just meets its goal, so its points are given too finely to change that.
 fn place(name: Str, position: Position) -> Text {
-  "{name} ({fixed(position.x, 1)}, {fixed(position.y, 1)}, {fixed(position.z, 1)})"
+  "{name} ({up_to(6, position.x)}, {up_to(6, position.y)}, {up_to(6, position.z)})"
 }
 
 fn feed_line(described: Description, built: Antenna) -> Text {
@@ -52,7 +61,7 @@ fn feed_line(described: Description, built: Antenna) -> Text {
   spec number = fed.named_segment(described.feed)
   spec middle = fed.length * (F64(number - 1) + 0.5) / F64(fed.segments.size)
   claim result
-    == "Feed: break {named.name} {fixed(middle, 1)} mm "
+    == "Feed: break {named.name} {cut_length(middle)} mm "
       + "from {described.points[named.from].name}, in segment {number}.\n"
 
   wire = described.wires[described.feed.wire]
@@ -60,7 +69,7 @@ fn feed_line(described: Description, built: Antenna) -> Text {
   index = rod.segments.find_where(segment => segment.is_feed) else panic("an Antenna has a feed")
   distance = rod.length * (F64(index) + 0.5) / F64(rod.segments.size)
   start = described.points[wire.from].name
-  "Feed: break {wire.name} {fixed(distance, 1)} mm from {start}, in segment {index + 1}.\n"
+  "Feed: break {wire.name} {cut_length(distance)} mm from {start}, in segment {index + 1}.\n"
 }
 
 fn joint_lines(described: Description) -> Text {
@@ -83,7 +92,7 @@ fn cutting_list(described: Description, built: Antenna) -> Text {
     rod = built.rods[index]
     rows.push([
       wire.name,
-      fixed(rod.length, 1),
+      cut_length(rod.length),
       "{rod.diameter}",
       "{rod.segments.size}",
       place(described.points[wire.from].name, rod.segments[0].start.position),
@@ -242,6 +251,7 @@ pub fn on_design(described: Description, shown: Design, lists_currents: Bool) ->
 }
 
 expect fixed(-0.004, 2) == "0.00" and fixed(-0.006, 2) == "-0.01" and fixed(-10.0, 1) == "-10.0"
+expect up_to(3, 440.0) == "440.0" and up_to(3, 84.65) == "84.65" and up_to(3, -0.0004) == "0.0"
 expect swr(1.503) == "1.51" and swr(1.499) == "1.50" and swr(1.1) == "1.10"
 expect ohms(Complex { re: 50.0, im: -3.26 }) == "50.0 - j3.3"
 expect decibels(100.0) == "20.00" and decibels(0.0) == "null"

@@ -1,8 +1,8 @@
 CUTTING LIST (mm)
-Wire    Length  Diameter  Segments  From                      To
-west     428.3         2         4  left (84.0, -435.0, 0.0)  a (0.0, -15.0, 0.0)
-middle    30.0         2         1  a (0.0, -15.0, 0.0)       b (0.0, 15.0, 0.0)
-east     428.3         2         4  b (0.0, 15.0, 0.0)        right (84.0, 435.0, 0.0)
+Wire     Length  Diameter  Segments  From                      To
+west    428.318         2         4  left (84.0, -435.0, 0.0)  a (0.0, -15.0, 0.0)
+middle     30.0         2         1  a (0.0, -15.0, 0.0)       b (0.0, 15.0, 0.0)
+east    428.318         2         4  b (0.0, 15.0, 0.0)        right (84.0, 435.0, 0.0)
 Feed: break middle 15.0 mm from a, in segment 1.
 Join at a: west, middle.
 Join at b: middle, east.
