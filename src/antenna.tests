@@ -235,3 +235,16 @@ test "a model may have 100,000 segments, and reach a billion mm at either end of
     ..,
   }
 }
+
+test "a thin wire may leave a slanted mast at a right angle" {
+  expect refusal_of("""
+    band 450 to 456 MHz
+    point hub at 0, 0, 0
+    point top at 0, -0.5 * 325, 0.866 * 325
+    point tip at 0, 0.866 * 155, 0.5 * 155
+    wire mast from hub to top diameter 32
+    wire whip from hub to tip diameter 2
+    feed whip
+    """)
+    == "accepted"
+}
