@@ -30,11 +30,14 @@ fn Tube.direction_from(self, end: Int) -> Position {
   axis / axis.length()
 }
 
+// Rounding leaves a right angle's cosine a little to either side of 0.
+const right_angle_cosine = 1e-6
+
 // Wires always overlap a little at a joint. If they leave it at an acute angle, they have to be
 // apart by the end of each one's first segment.
 fn Tube.folds_onto(self, end: Int, other: Tube, other_end: Int) -> Bool {
   direction = @direction_from(end)
-  if direction.dot(other.direction_from(other_end)) <= 0.0 { return false }
+  if direction.dot(other.direction_from(other_end)) <= right_angle_cosine { return false }
   distance_to_axis(@ends[end] + direction * @segment_length, other.ends) <= @radius + other.radius
 }
 
