@@ -25,3 +25,5 @@ test "any text is read or refused" (text: Text) {
   formula = parse(text, names) catch _ { return }
   expect formula.value([400.0, 30.0]).is_finite()
 }
+
+test "a number may have an exponent with a sign" { expect value_of("5e-1 * arm - 1.5E+2") == 50.0 }
