@@ -27,3 +27,21 @@ test "any text is read or refused" (text: Text) {
 }
 
 test "a number may have an exponent with a sign" { expect value_of("5e-1 * arm - 1.5E+2") == 50.0 }
+
+type Digits = Int where 0 <= it <= 999
+
+// These names end as a number does before its exponent's sign.
+test "a number is the same in a formula as on its own, next to any name" (digits: Digits) {
+  mantissa = each("{digits}", "{digits}.", ".{digits}", "{digits}.5")
+  word = mantissa + each("", "e2", "e-2", "E-17", "e+03", "E+2")
+  number = parse_number(word) else panic("`{word}` is a number")
+  name = each("e", "side", "d2e", "d_2E")
+  (text, expected) = each(
+    (word, number),
+    ("{name}-{word}", 8.0 - number),
+    ("-{word}+{name}", 8.0 - number),
+    ("{name}*{word}-1", 8.0 * number - 1.0),
+    ("{word} * {name}+1", 8.0 * number + 1.0),
+  )
+  expect parse(text, [name]).value([8.0]) == expected
+}
