@@ -33,7 +33,21 @@ fn parse_term(text: Str, sign: F64, names: [Text]) -> Term? {
   if term.factor.abs() <= max_number { term } else { none }
 }
 
-const signs = ascii_set("+-")
+// Whether this is a number as far as its `e`. A name may end so too, but it starts with a letter.
+fn awaits_exponent(factor: Str) -> Bool {
+  (factor.ends_with("e") or factor.ends_with("E")) and not factor.trim_start()[0].is_letter()
+}
+
+// The first term ends at the first sign that isn't an exponent's, as the one in `5e-3` is.
+fn term_end(text: Str) -> Size {
+  var factor_start = 0
+  for at, byte in text.bytes {
+    if byte is '*' | '/' { factor_start = at + 1 }
+    if byte is '+' | '-' and not awaits_exponent(text[factor_start..at]) { return at }
+  }
+
+  text.size
+}
 
 // `names` has the name of each dimension, in the order that `value` will be given them.
 pub fn parse(text: Str, names: [Text]) -> Formula {
@@ -41,7 +55,7 @@ pub fn parse(text: Str, names: [Text]) -> Formula {
   loop {
     sign = if rest.starts_with("-") { -1.0 } else { 1.0 }
     if rest.starts_with("-") or rest.starts_with("+") { rest = rest[1..] }
-    end = rest.find_in(signs) else rest.size
+    end = term_end(rest)
     term = rest[..end].trim()
     terms.push(parse_term(term, sign, names) else fail BadTerm { text: term })
     rest = rest[end..]
