@@ -85,6 +85,11 @@ spec fn Rod.links(self, index: Size, wire: Wire, positions: [Position]) -> Bool 
     }
 }
 
+// A feed's number only names a place on the wire if the wire keeps the count that it was given.
+spec fn Rod.has_count_of(self, wire: Wire) -> Bool {
+  wire.segments is none or wire.segments == @segments.size
+}
+
 spec fn Rod.feeds(self) -> Int { @segments.count(segment => segment.is_feed) }
 
 // The segment that the feed names, counting from 1, if it's on this rod.
@@ -195,6 +200,7 @@ fn cut_rod(described: Description, index: Size, positions: [Position]) -> Rod {
   claim if succeeds { result.keeps_limits(described.band) }
   claim if succeeds { result.is_evenly_divided() and result.is_within_reach() }
   claim if succeeds { result.links(index, described.wires[index], positions) }
+  claim if succeeds { result.has_count_of(described.wires[index]) }
   claim if succeeds { result.is_fed_as(index, described.feed) }
   claim if succeeds {
     result.feeds() == if index == described.feed.wire { 1 } else { 0 }
@@ -285,6 +291,7 @@ pub spec fn Antenna.follows(self, described: Description, values: [F64]) -> Bool
     and @is_fed_as(described.feed)
     and every index, rod in @rods {
       rod.links(index, described.wires[index], described.positions(values))
+        and rod.has_count_of(described.wires[index])
     }
     and are_apart(described.wires, @rods)
 }

@@ -184,7 +184,8 @@ fn Statement.point(self, dimension_names: [Text]) -> Point {
   Point { name, x, y, z }
 }
 
-// Whether the wire has the name that the statement gives it, and ends at the points that it names.
+// Whether the wire has the name and any count that the statement gives it, and ends at the points
+// that it names.
 spec fn Statement.describes_wire(self, wire: Wire, point_names: [Text]) -> Bool {
   @words.size >= 5
     and wire.name == @words[0]
@@ -192,6 +193,10 @@ spec fn Statement.describes_wire(self, wire: Wire, point_names: [Text]) -> Bool 
     and point_names[wire.from] == @words[2]
     and wire.to < point_names.size
     and point_names[wire.to] == @words[4]
+    and match wire.segments {
+      none => @words.size == 7
+      some(count) => @words.size == 9 and parsed_int(@words[8]) == count
+    }
 }
 
 fn Statement.wire(self, point_names: [Text]) -> Wire {
