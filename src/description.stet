@@ -33,7 +33,13 @@ pub data Description {
   feed: Feed,
 } where feed.wire < wires.size
 
-pub fn Description.values(self) -> List<F64> { @dimensions.map(dimension => dimension.value) }
+pub fn Description.values(self) -> List<F64> {
+  // Other claims call this for the engineer's own design.
+  claim result.size == @dimensions.size
+  claim every at, dimension in @dimensions { identical(result[at], dimension.value) }
+
+  @dimensions.map(dimension => dimension.value)
+}
 
 pub fn Description.positions(self, values: [F64]) -> List<Position> {
   @points.map(point => point.position(values))

@@ -53,7 +53,8 @@ spec fn lie_within(ranges: [Range], dimensions: [Dimension]) -> Bool {
 // A design that met the goal still does, with no less gain, and any other is matched no worse.
 pub spec fn is_no_worse(after: Design, before: Design, swr_goal: F64) -> Bool {
   if before.swept.worst_match.swr <= swr_goal {
-    after.swept.worst_match.swr <= swr_goal and after.net_gain() >= before.net_gain()
+    after.swept.worst_match.swr <= swr_goal
+      and after.swept.weakest.net_gain() >= before.swept.weakest.net_gain()
   } else {
     after.swept.worst_match.swr <= before.swept.worst_match.swr
   }
