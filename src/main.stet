@@ -74,7 +74,11 @@ fn main() -> u8 {
 
   // What's printed is just what `run` gave, and a model that's refused gets no figures.
   claim every run(_, _) returned ran {
-    result == 3 or (io.printed() == ran.0.bytes and result == ran.1.code)
+    if io.with_stdout failed _ {
+      result == 3
+    } else {
+      io.printed() == ran.0.bytes and result == if ran.1 is :goal_missed { 4 } else { 0 }
+    }
   }
 
   claim if run failed _ { result == 1 and io.printed() == "" }
