@@ -44,9 +44,21 @@ A model is refused if a segment is longer than a tenth of the band's shortest wa
 than twice its diameter, or if wires touch anywhere but at a joint.
 
 The model is bare, lossless metal in free space, with a balanced feed. Describe a metal boom or mast
-as wires, keep the antenna clear of the ground, and use a balun. The figures are approximate: with
-three times the segments, the trimmed Yagi's best match moves down by 0.3% in frequency, and its
-worst SWR goes from 1.50 to 1.62. So cut a little long, and finish with a meter.
+as wires, keep the antenna clear of the ground, and use a balun.
+
+## How far to trust the figures
+
+- **Give the top of your band about 0.6% extra.** With the usual segments, rods act a little shorter
+  than they are, and trimming leaves no margin for that. A Yagi of six 6 mm rods that's trimmed to an
+  SWR of 1.50 for 160 to 163 MHz has 2.85 at 163 MHz by a finer method. Trimmed for 160 to 164 MHz,
+  it stays under 1.4 from 160 to 163, for 0.13 dB less gain. Finish with a meter.
+- **Keep wires that run side by side three diameters apart,** axis to axis. Closer ones are accepted,
+  but as a transmission line they get too high an impedance: by 20% at one and a half diameters.
+- **The feed's gap is as long as its segment.** That matters for an antenna that's far from a match.
+  A dipole of 0.06 wavelengths gets 1.3 ohms with its usual 3 segments, and 0.7 with 41.
+- **Keep ranges near a design that works.** With the example's ranges, any start that was tried ends
+  at the same gain. With rods from 500 to 1300 mm and a goal of 1.15, starts end anywhere from -0.2
+  to 7.5 dBi, and some miss the goal.
 
 ## What's proved
 
@@ -80,8 +92,9 @@ runs that finish: they don't rule out a crash, or that a good model is refused.
 - The physics, including that the solver drives the marked feed and carries current through joints,
   and the formulas for SWR, loss and gain. Impedances are compared with NEC-2's dipole example and
   with textbook formulas for a short dipole, a small loop, a transmission line and a folded dipole.
-  Gains are compared with the NBS's measured Yagis. Random tangles of wire have to radiate the power
-  that they're fed.
+  Gains are compared with the NBS's measured Yagis. Those figures are from memory, so thin Yagis are
+  also compared with a second solver, which uses Hallén's equation. Random tangles of wire have to
+  radiate the power that they're fed.
 - Splitting the description into lines and words, reading its lengths, band, cable and goal, and
   working out where each point is. The proofs start from those.
 - That good models are accepted, and that frequencies are evenly spaced inside the band.
