@@ -10,6 +10,20 @@
   at most a tenth of the wavelength at the top of the band, and must be at least twice its diameter.
 - **Is there a ground?** The spec mentions none, so the antenna is in free space, with no mast or
   boom unless they're described as wires, and its metal has no resistance.
+- **Should trimming leave a margin for the model's own error?** It leaves none, and README.md tells
+  the engineer to widen the band. A long Yagi that's told as meeting its goal may otherwise miss it
+  badly. Trimming could widen the band itself, for a little gain, or the usual segments could be
+  finer, for much more time.
+- **Should wires that run close together be refused?** They're accepted until they touch, and
+  trimming may move them there, though their figures are poor under three diameters apart.
+- **Should a feed inside a thicker wire be refused?** A thin wire may leave a thick one at a right
+  angle, and starts at its axis. So a feed next to the joint, as in a gamma match, may be listed
+  inside the metal. It's accepted, and the builder has to break the wire at the surface.
+- **Should thick rods be allowed to face each other across a narrow gap?** Ends count as rounded, so
+  two 12 mm tubes with a 10 mm feed wire between them are refused as touching. One fed rod describes
+  the same dipole. Flat ends would allow both.
+- **Should trimming search longer?** It makes one search, which may end at a poor design if the
+  ranges are very wide and the goal is tight. Each further start would take as long again.
 
 ## Rules that must always hold
 1. My cable feeds exactly one segment, and it's the one that I named.
@@ -25,11 +39,14 @@
 - Forward gain is judged at the frequency where it's least, after the loss to mismatch.
 - Gains are for the polarization that suits the antenna best. One below -99 dBi is printed as `null`.
 - Patterns and currents are for the middle of the band.
-- A printed SWR is rounded up, to two places.
+- A printed SWR is rounded up, to two places, and a frequency to the nearest kHz.
 - The cutting list gives lengths to 0.001 mm and positions to 0.000001 mm, without the zeros that
   would end them after the first place.
 - A wire with no `segments` gets 40 for each wavelength and at least 3, or fewer if it's too thick
   for that. The fed wire gets an odd count. These counts follow the wire's length as it's trimmed.
+- A segment that's exactly at one of its two limits may be refused, as rounding falls.
+- In a formula, a sign comes before a whole term, and a divisor ends it. So `2 * -arm`, `5 + -3` and
+  `arm / 2 * 3` are refused.
 - A middle feed on an even count of segments is refused, and so is a lone segment joined to nothing.
 - Wires touch if their axes come within the sum of their radii. Joined wires that leave their joint
   at an acute angle have to be that far apart by the end of each one's first segment.

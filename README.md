@@ -15,7 +15,8 @@ keeps it there. On four cores, that takes about 2 seconds for a Yagi of three el
 and 2 minutes for ten. Solving 3,000 segments at nine frequencies takes 40 seconds and 560 MB.
 
 It exits with 1 if the model is refused, 2 for a wrong command or an unreadable file, 3 if output
-was lost, 4 if `trim` printed its best design but that misses the goal, and 102 if memory ran out.
+was lost, 4 if `trim` printed its best design but that misses the goal, 102 if memory ran out, and
+141 if it was printing to a pipe that closed.
 
 ## Describing an antenna
 
@@ -73,9 +74,10 @@ runs that finish: they don't rule out a crash, or that a good model is refused.
 - **Touching.** A model is accepted only if every pair of wires passes the check for touching, with
   the ends, thickness and segment length that the solver is given. Joined wires are checked from
   both sides. The check's geometry is only tested.
-- **Segments.** Every wire's length, divided by its count of segments, is within the two limits
-  above, and the test of those limits refuses no length that's within them. The solver's segments
-  have their wire's radius, and each spans an equal share of it, to 0.00001 mm in each coordinate.
+- **Segments.** A wire that gives its count of segments has just that many. Every wire's length,
+  divided by its count, is within the two limits above, and the test of those limits refuses no
+  length that's within them. The solver's segments have their wire's radius, and each spans an equal
+  share of it, to 0.00001 mm in each coordinate.
 - **The match.** The `Worst SWR` line gives the highest SWR of the frequencies checked, and says that
   the goal is met just when it's met at all of them. The `Least forward gain` line gives the lowest
   gain. Both ends of the band are among those frequencies.
@@ -84,8 +86,8 @@ runs that finish: they don't rule out a crash, or that a good model is refused.
 - **Trimming.** `solve` reports on your own dimensions, and `trim` on some within your ranges. A
   design that met the goal still meets it, with no less gain, and any other is matched no worse.
 - **The command.** Once it has read the file, a refused model prints no figures, and exits with 1.
-  For any other, unless output is lost, that report ends what's printed, and the exit code is 4 just
-  when a trimmed design misses the goal.
+  For any other, it exits with 3 if printing fails. Otherwise that report ends what's printed, and
+  the exit code is 4 if a trimmed design misses the goal, or else 0.
 
 ## What's only tested
 
@@ -102,7 +104,8 @@ runs that finish: they don't rule out a crash, or that a good model is refused.
   sampled along the wires.
 - The step from a segment's coordinates to its own length being within the limits.
 - Rounding numbers for print, the report's tables and plots, and its `Join` lines. An antenna that's
-  described again from just its cutting list has to give the same report.
+  described again from just its cutting list has to give the same impedance and gain, to one part in
+  10,000, at wavelengths from 10 mm to 10 m.
 - That trimming finds a good design. It's a search, which may miss the best one. Within each of its
   rounds, it's proved to pass over no better design.
 
