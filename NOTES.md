@@ -1,29 +1,13 @@
 # Notes
 
 ## Open questions
-- **What is a good match, and how does it trade against gain?** The spec doesn't say. The match
-  comes first: the trimmer brings the worst SWR down to a goal (1.5, unless the description gives
-  another), and among the designs that meet it, takes the one with the most forward gain.
-  If none meets it, it takes the lowest SWR, whatever the gain. Rejection of signals from behind
-  is printed, but plays no part.
-- **How long is too long, and how short is too short?** The spec gives no numbers. A segment may be
-  at most a tenth of the wavelength at the top of the band, and must be at least twice its diameter.
-- **Is there a ground?** The spec mentions none, so the antenna is in free space, with no mast or
-  boom unless they're described as wires, and its metal has no resistance.
 - **Should trimming leave a margin for the model's own error?** It leaves none, and README.md tells
   the engineer to widen the band. A long Yagi that's told as meeting its goal may otherwise miss it
   badly. Trimming could widen the band itself, for a little gain, or the usual segments could be
   finer, for much more time.
-- **Should wires that run close together be refused?** They're accepted until they touch, and
-  trimming may move them there, though their figures are poor under three diameters apart.
 - **Should a feed inside a thicker wire be refused?** A thin wire may leave a thick one at a right
   angle, and starts at its axis. So a feed next to the joint, as in a gamma match, may be listed
   inside the metal. It's accepted, and the builder has to break the wire at the surface.
-- **Should thick rods be allowed to face each other across a narrow gap?** Ends count as rounded, so
-  two 12 mm tubes with a 10 mm feed wire between them are refused as touching. One fed rod describes
-  the same dipole. Flat ends would allow both.
-- **Should trimming search longer?** It makes one search, which may end at a poor design if the
-  ranges are very wide and the goal is tight. Each further start would take as long again.
 
 ## Rules that must always hold
 1. My cable feeds exactly one segment, and it's the one that I named.
@@ -36,6 +20,18 @@
 6. The figures are those of the antenna in the cutting list, and they agree with physics.
 
 ## Other rules
+- The match comes before gain. Of the designs that meet the SWR goal, trimming takes the one with
+  the most forward gain. If none meets it, it takes the lowest SWR, whatever the gain. Rejection of
+  signals from behind is printed, but plays no part.
+- Trimming makes one search, which may end at a poor design if the ranges are very wide and the goal
+  is tight.
+- A segment may be at most a tenth of the wavelength at the top of the band, and must be at least
+  twice its diameter.
+- The antenna is in free space, with no mast or boom unless they're described as wires, and its
+  metal has no resistance.
+- Wires that run close together are accepted until they touch, and trimming may move them there.
+- Ends count as rounded for touching, so two 12 mm tubes with a 10 mm feed wire between them are
+  refused. One fed rod describes the same dipole.
 - Forward gain is judged at the frequency where it's least, after the loss to mismatch.
 - Gains are for the polarization that suits the antenna best. One below -99 dBi is printed as `null`.
 - Patterns and currents are for the middle of the band.
