@@ -294,3 +294,36 @@ test "trim refuses a model that's refused as described, or that has nothing to t
     )
   })
 }
+
+// A gamma match, whose thin lead leaves a 25 mm tube at a right angle.
+const gamma = """
+  band 160 to 163 MHz
+  point l at 0, -430, 0
+  point m at 0, 0, 0
+  point t at 0, 120, 0
+  point r at 0, 430, 0
+  point g at 0, 0, -60
+  point h at 0, 120, -60
+  wire left from l to m diameter 25
+  wire inner from m to t diameter 25
+  wire right from t to r diameter 25
+  wire lead from m to g diameter 2 segments 3
+  wire arm from g to h diameter 6
+  wire strap from h to t diameter 6
+  feed lead segment 1
+
+  """
+
+test "a feed inside another wire is refused, and the next segment out is accepted" with scenarios {
+  with_tool(() => {
+    write_file("gamma", gamma)
+    expect run_command("{each("solve", "trim")} gamma") == failure(
+      1,
+      "gamma: wire lead: the middle of its feed segment is inside left, where it can't be broken",
+    )
+    write_file("next", gamma.replace("segment 1", "segment 2"))
+    result = run_command("solve next")
+    expect result.exit_code == 0
+    expect result.stdout.contains("\nFeed: break lead 30.0 mm from m, in segment 2.\n")
+  })
+}
