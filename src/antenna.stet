@@ -315,6 +315,23 @@ pub fn lay_out(described: Description, values: [F64]) -> Antenna {
   Antenna { band: described.band, rods }
 }
 
+// Whether a point is more than `margin` outside the rod, whose ends count as rounded.
+spec fn Rod.is_clear_of(self, point: Position, margin: F64) -> Bool {
+  ends = [@segments[0].start.position, @segments[@segments.size - 1].end.position]
+  clearance.distance_to_axis(point, ends) > @diameter / 2.0 + margin
+}
+
+// Whether the middle of the feed, where its wire is to be broken, is outside every other wire.
+pub spec fn Antenna.has_clear_feed(self, margin: F64) -> Bool {
+  every index, rod in @rods {
+    every segment in rod.segments {
+      every other_index, other in @rods {
+        if segment.is_feed and other_index != index { other.is_clear_of(segment.at(0.5), margin) }
+      }
+    }
+  }
+}
+
 pub fn Antenna.segments(self) -> List<Segment> {
   claim identical(result, @rods.flat_map(rod => rod.segments))
   claim result.count(segment => segment.is_feed) == 1

@@ -5,7 +5,7 @@ import ./description { Position }
 // A wire's axis and thickness. `joints` are the indexes of the points at its two ends.
 pub data Tube { ends: [Position; 2], joints: [Size; 2], radius: F64, segment_length: F64 }
 
-fn distance_to_axis(point: Position, ends: [Position; 2]) -> F64 {
+pub fn distance_to_axis(point: Position, ends: [Position; 2]) -> F64 {
   axis = ends[1] - ends[0]
   nearest = ((point - ends[0]).dot(axis) / axis.length_squared()).clamp(0.0, 1.0)
   (ends[0] + axis * nearest - point).length()

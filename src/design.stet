@@ -9,6 +9,7 @@ pub type Design {
   pub readonly built: Antenna,
   pub readonly swept: Sweep,
 }
+  claim @built.has_clear_feed(0.0)
 
 // Only claims call this. To them it's also none if the sweep would panic.
 fn fresh_sweep(built: Antenna, cable_ohms: F64) -> Sweep? {

@@ -1,6 +1,7 @@
 import random
+import vectors { vec3 }
 import ./hallen { Rod, Yagi }
-import ./models { element }
+import ./models { element, meter_band }
 import ./parser
 
 // A rod with a reflector behind it. Its counts are fixed, so its segments don't depend on the band.
@@ -34,6 +35,64 @@ test "each reading is what the antenna gives when it's described for that freque
     expect reading.delivered.is_near(1.0 - reflected * reflected, 1e-12)
     expect reading.forward_gain > reading.backward_gain
   }
+}
+
+fn refusal_of(text: Str) -> Text {
+  _ = assess(parser.parse(text), []) catch refusal { return "{refusal}" }
+  "accepted"
+}
+
+const inside_mast =
+  "wire lead: the middle of its feed segment is inside mast, where it can't be broken"
+
+// A lead of 5 segments leaves the end of a 40 mm mast, at a right angle or more. So the nearest
+// point of the mast's axis is their joint. They're turned, moved and described at random.
+test "a feed is refused just when its middle is no farther out than a wire's surface" (seed: u16) {
+  var rng = random.new(seed)
+  directions = List.filled_by(3, _ => {
+    vec3(rng.float() - 0.5, rng.float() - 0.5, rng.float() - 0.5)
+  })
+
+  along = directions[0] / directions[0].length()
+  across = along.cross(directions[1]) / along.cross(directions[1]).length()
+  hub = directions[2] * 10.0.pow(8.0 * rng.float())
+  angle = (90.0 + 30.0 * F64(rng.below(4))).to_radians()
+  number = 1 + rng.below(3)
+  from_axis = each(15.0, 19.999, 20.0, 20.001, 25.0)
+  tip = hub + (along * angle.cos() + across * angle.sin()) * (from_axis * 5.0 / (F64(number) - 0.5))
+  var text = "{meter_band}\n"
+  for at, point in [hub, hub + along * 450.0, tip] {
+    text += "point p{at} at {point.x.to_fixed(9)}, {point.y.to_fixed(9)}, {point.z.to_fixed(9)}\n"
+  }
+
+  (route, fed) = if rng.chance(0.5) { ("p0 to p2", number) } else { ("p2 to p0", 6 - number) }
+  var wires: List<Text> = [
+    "wire mast from {if rng.chance(0.5) { "p0 to p1" } else { "p1 to p0" }} diameter 40",
+    "wire lead from {route} diameter 2 segments 5",
+  ]
+  rng.shuffle(edit wires)
+  text += "{wires.join("\n")}\nfeed lead segment {fed}"
+  expect refusal_of(text) == if from_axis > 20.0 { "accepted" } else { inside_mast }
+}
+
+test "a model that has another fault too is refused for that one" {
+  buried = """
+    band 160 to 163 MHz
+    point hub at 0, 0, 0
+    point top at 0, 0, 450
+    point tip at 60, 0, 0
+    wire lead from hub to tip diameter 2 segments 3
+    wire mast from hub to top diameter 40
+    feed lead segment 1
+
+    """
+  expect refusal_of(buried) == inside_mast
+  (faulty, reason) = each(
+    (buried + element("last", 500.0, 900.0, "diameter 2 segments 2"), "too long"),
+    (buried + element("last", 40.0, 900.0, "diameter 2"), "it touches lead"),
+    (buried.replace("160 to", "0.001 to"), "radiates too little"),
+  )
+  expect refusal_of(faulty).contains(reason)
 }
 
 fn assess_yagi(yagi: Yagi, band: Str, options: Str) -> Design {

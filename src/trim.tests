@@ -84,6 +84,24 @@ test "it stops before a wire touches one that it isn't joined to" {
   expect best.values == [435.9]
 }
 
+test "it stops before the feed is inside another wire" {
+  // A shorter lead would match better, but the feed is a sixth of the way along it.
+  best = trimmed("""
+    band 295 to 305 MHz checks 3
+    goal swr 1
+    dimension lead 150 from 60 to 200
+    point top at 0, 0, 270
+    point hub at 0, 0, 0
+    point elbow at 0, 0, -lead
+    point tip at 0, 200, -lead
+    wire tube from top to hub diameter 40
+    wire lead from hub to elbow diameter 2 segments 3
+    wire tail from elbow to tip diameter 2 segments 3
+    feed lead segment 1
+    """)
+  expect best.values == [120.1]
+}
+
 test "a dimension is trimmed whichever coordinate it's in, and whichever end of a wire it moves" {
   best = trimmed("""
     band 295 to 305 MHz checks 3
