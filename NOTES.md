@@ -5,9 +5,6 @@
   the engineer to widen the band. A long Yagi that's told as meeting its goal may otherwise miss it
   badly. Trimming could widen the band itself, for a little gain, or the usual segments could be
   finer, for much more time.
-- **Should a feed inside a thicker wire be refused?** A thin wire may leave a thick one at a right
-  angle, and starts at its axis. So a feed next to the joint, as in a gamma match, may be listed
-  inside the metal. It's accepted, and the builder has to break the wire at the surface.
 
 ## Rules that must always hold
 1. My cable feeds exactly one segment, and it's the one that I named.
@@ -18,6 +15,8 @@
    checked.
 5. Trimming never hands me a worse antenna than mine, or a dimension outside the range that I gave.
 6. The figures are those of the antenna in the cutting list, and they agree with physics.
+7. The place where I'm told to break the fed wire is never inside another wire, whether I described
+   the design or the trimmer found it.
 
 ## Other rules
 - The match comes before gain. Of the designs that meet the SWR goal, trimming takes the one with
@@ -46,6 +45,9 @@
 - A middle feed on an even count of segments is refused, and so is a lone segment joined to nothing.
 - Wires touch if their axes come within the sum of their radii. Joined wires that leave their joint
   at an acute angle have to be that far apart by the end of each one's first segment.
+- A feed is inside another wire if its segment's middle is no farther from that wire's axis than its
+  radius, with rounded ends. One within 0.000001 mm of the surface counts as on it. The refusal names
+  the first such wire, and is only given if the model has no other fault.
 - Trimmed dimensions are whole tenths of a millimeter, or an end of their range, or as they were
   described. The same description always gives the same result.
 - `trim` refuses a description whose own model is refused, or in which no dimension with a range

@@ -42,7 +42,8 @@ Lengths are in millimeters. Forward is +x, left is +y and up is +z. Lines may co
 | `feed WIRE [segment NUMBER]` | Exactly one. It's the wire's middle segment, or if the wire gives its `segments`, the one counted from its first point. |
 
 A model is refused if a segment is longer than a tenth of the band's shortest wavelength, or shorter
-than twice its diameter, or if wires touch anywhere but at a joint.
+than twice its diameter, if wires touch anywhere but at a joint, or if the middle of the feed segment
+is inside another wire.
 
 The model is bare, lossless metal in free space, with a balanced feed. Describe a metal boom or mast
 as wires, keep the antenna clear of the ground, and use a balun.
@@ -69,6 +70,9 @@ runs that finish: they don't rule out a crash, or that a good model is refused.
 - **The feed.** A description is accepted only if it has exactly one `feed` line. Just one of the
   solver's segments is marked as the feed, and it's the one that the line names. The impedance comes
   from that segment's current, and the cutting list says to break the wire in its middle.
+- **Room for the feed.** A design only gets figures if the middle of its feed segment is farther from
+  every other wire's axis than that wire's radius. This check refuses none that's clear by more than
+  0.000001 mm. Measuring the distance is only tested, and the list rounds the place to 0.001 mm.
 - **Joints.** Each wire is an unbroken chain of segments between the two points that it names, so
   wires that name the same point stay joined.
 - **Touching.** A model is accepted only if every pair of wires passes the check for touching, with

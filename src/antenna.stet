@@ -116,6 +116,7 @@ pub type Fault =
   | no_such_segment(count: Count)
   | no_path_for_current
   | touches(other: Text)
+  | feed_inside(other: Text)
 
 pub data Refusal { wire: Text, fault: Fault }
 
@@ -133,6 +134,8 @@ Refusal is Shown {
         "it's joined to nothing, so it needs at least 2 segments to carry current"
       :touches(other) =>
         "it touches {other}, and wires may only meet at an end point that both name"
+      :feed_inside(other) =>
+        "the middle of its feed segment is inside {other}, where it can't be broken"
     }
 
     "wire {@wire}: {reason}"
@@ -327,6 +330,32 @@ pub spec fn Antenna.has_clear_feed(self, margin: F64) -> Bool {
     every segment in rod.segments {
       every other_index, other in @rods {
         if segment.is_feed and other_index != index { other.is_clear_of(segment.at(0.5), margin) }
+      }
+    }
+  }
+}
+
+// Rounding may leave a point that's exactly on a rod's surface this far outside it.
+const surface_rounding = 1e-6
+
+fn Rod.encloses(self, point: Position) -> Bool {
+  claim if result { not @is_clear_of(point, 1e-6) } else { @is_clear_of(point, 0.0) }
+
+  ends = [@segments[0].start.position, @segments[@segments.size - 1].end.position]
+  not (clearance.distance_to_axis(point, ends) > @diameter / 2.0 + surface_rounding)
+}
+
+pub fn Antenna.check_feed(self, wires: [Wire]) {
+  require wires.size == @rods.size
+  claim if succeeds { @has_clear_feed(0.0) } else { not @has_clear_feed(1e-6) }
+
+  for index, rod in @rods {
+    for segment in rod.segments {
+      if not segment.is_feed { continue }
+      for other_index, other in @rods {
+        if other_index != index and other.encloses(segment.at(0.5)) {
+          fail Refusal { wire: wires[index].name, fault: :feed_inside(wires[other_index].name) }
+        }
       }
     }
   }

@@ -33,6 +33,9 @@ pub fn assess(described: Description, values: [F64]) -> Design {
 
   built = antenna.lay_out(described, values)
   swept = sweep.across_band(built, described.cable_ohms)
+
+  // This comes last, so that a model with any other fault is refused for that.
+  built.check_feed(described.wires)
   Design { values, built, swept }
 }
 
