@@ -1,9 +1,11 @@
 import random
 import vectors { vec3 }
+import ./antenna
 import ./complex { Complex }
 import ./hallen { Rod, Yagi }
 import ./models { element, meter_band }
 import ./parser
+import ./trim
 
 // A rod with a reflector behind it. Its counts are fixed, so its segments don't depend on the band.
 fn pair(band: Str, cable_ohms: F64, span: F64) -> Description {
@@ -174,6 +176,73 @@ test "Yagis that were trimmed to the edge of their match are told the SWR that t
     ("band 88 to 108 MHz\ncable 75 ohms", "diameter 12", five_rods[..], 5.2),
   )
   expect assess(described_yagi(settings, options, rods), []).swr().is_near(swr, 0.1 * swr)
+}
+
+// Solves the design's rods by Hallén's equation, with the same gap, at the same frequencies.
+fn expect_true_match(described: Description, told: Design) {
+  rods = told.built.rods
+  yagi = Yagi {
+    rods: rods.map(rod => Rod { x: rod.segments[0].start.position.x, length: rod.length }),
+    diameter: rods[0].diameter,
+    gap: rods[0].length / F64(rods[0].segments.size),
+  }
+
+  cable = Complex { re: described.cable_ohms }
+  var worst = 1.0
+  for reading in told.swept.readings {
+    impedance = yagi.solve(reading.megahertz).impedance
+    reflected = ((impedance - cable) / (impedance + cable)).abs()
+    worst = max(worst, (1.0 + reflected) / (1.0 - reflected))
+  }
+
+  expect told.swr().is_near(worst, 0.1 * worst)
+}
+
+// A Yagi of 3 to 6 rods, 3 to 12 mm thick, for a band between 88 and 460 MHz. The first 16 seeds
+// give each count of rods at each corner of those limits. Its first three lengths can be trimmed.
+fn drawn_yagi(seed: Int, options: Str) -> Description {
+  var rng = random.new(seed)
+  (diameter, middle) = if seed < 16 {
+    ([3, 12][seed / 4 % 2], [89.0, 455.0][seed / 8])
+  } else {
+    (3 + rng.below(10), 89.0 + 366.0 * rng.float())
+  }
+
+  wavelength = antenna.wavelength(middle)
+  var text = "band {middle * 0.99} to {middle * 1.01} MHz checks 2\nfeed rod0\n", ahead = 0.0
+  for at in 0..3 + seed % 4 {
+    spacing = wavelength * (0.1 + 0.2 * rng.float())
+    if at >= 2 { ahead += spacing }
+    x = if at == 1 { -spacing } else { ahead }
+    length = wavelength * ([0.45, 0.48, 0.41][min(at, 2)] + 0.03 * rng.float())
+    range = if at < 3 { "from {length * 0.9} to {length * 1.1}" } else { "" }
+    text += """
+      dimension length{at} {length} {range}
+      point left{at} at {x}, -length{at}/2, 0
+      point right{at} at {x}, length{at}/2, 0
+      wire rod{at} from left{at} to right{at} diameter {diameter} {options}
+
+      """
+  }
+
+  parser.parse(text)
+}
+
+test "a Yagi's worst SWR is within 10% of the second solver's" {
+  described = drawn_yagi(each(0..32), "")
+  expect_true_match(described, assess(described, described.values()))
+}
+
+test "a Yagi's worst SWR is within 10% of the second solver's, in long segments too" {
+  described = drawn_yagi(each(0..16), "segments 7")
+  expect_true_match(described, assess(described, described.values()))
+}
+
+// Trimming seeks the very edge of the match, where a small error counts for most.
+test "a trimmed Yagi's worst SWR is within 10% of the second solver's" {
+  set_time_limit(120s)
+  described = drawn_yagi(each(4, 13, 15), "")
+  expect_true_match(described, trim.improve(described, assess(described, described.values())))
 }
 
 fn assess_yagi(yagi: Yagi, band: Str, options: Str) -> Design {
