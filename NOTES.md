@@ -1,10 +1,7 @@
 # Notes
 
 ## Open questions
-- **Should trimming leave a margin for the model's own error?** It leaves none, and README.md tells
-  the engineer to widen the band. A long Yagi that's told as meeting its goal may otherwise miss it
-  badly. Trimming could widen the band itself, for a little gain, or the usual segments could be
-  finer, for much more time.
+None.
 
 ## Rules that must always hold
 1. My cable feeds exactly one segment, and it's the one that I named.
@@ -33,7 +30,10 @@
   refused. One fed rod describes the same dipole.
 - Forward gain is judged at the frequency where it's least, after the loss to mismatch.
 - Gains are for the polarization that suits the antenna best. One below -99 dBi is printed as `null`.
-- Patterns and currents are for the middle of the band.
+- Patterns and currents are for the middle of the band. A listed current is the mean along its
+  segment, and the impedance is one volt over the feed's.
+- For Yagis of three to six rods, 3 to 12 mm thick, from 88 to 460 MHz, the worst SWR is within 10%
+  of the second solver's, trimmed or not. No margin is added to the band or the goal.
 - A printed SWR is rounded up, to two places, and a frequency to the nearest kHz.
 - The cutting list gives lengths to 0.001 mm and positions to 0.000001 mm, without the zeros that
   would end them after the first place.

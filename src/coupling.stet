@@ -5,15 +5,18 @@ import ./antenna { Segment }
 import ./complex { Complex }
 import ./description { Position }
 
-// A segment's current is the sum of two ramps, each of which is 1 at one end and 0 at the other.
+// A segment's current or charge is a sum of two ramps, each 1 at one end and 0 at the other.
 // `ramps[a][b]` is the mean weighted by the first segment's ramp a and the second's ramp b, where 0
 // is the start and 1 is the end.
 pub data Coupling { ramps: [[Complex; 2]; 2] = [[Complex {}; 2]; 2] }
 
 Coupling is vector
 
-// The mean with no weights, which is how the segments' evenly spread charges couple.
-pub fn Coupling.total(self) -> Complex { @ramps[0][0] + @ramps[0][1] + @ramps[1][0] + @ramps[1][1] }
+// The mean weighted by a sum of each segment's ramps.
+pub inline fn Coupling.between(self, first: [F64; 2], second: [F64; 2]) -> Complex {
+  (@ramps[0][0] * second[0] + @ramps[0][1] * second[1]) * first[0]
+    + (@ramps[1][0] * second[0] + @ramps[1][1] * second[1]) * first[1]
+}
 
 // Adds a sample that was taken at these fractions along the two segments.
 inline fn Coupling.add_sample(edit self, first: F64, second: F64, value: Complex) {

@@ -15,6 +15,8 @@ fn computed(first: Segment, second: Segment, wavenumber: F64) -> Coupling {
   sampled(first, second, wavenumber) + (near_correction(first, second) else Coupling {})
 }
 
+fn Coupling.total(self) -> Complex { @between([1.0, 1.0], [1.0, 1.0]) }
+
 // The definition, summed over a fine grid.
 fn by_brute_force(first: Segment, second: Segment, wavenumber: F64) -> [[Complex; 2]; 2] {
   steps = 150

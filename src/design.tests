@@ -245,16 +245,6 @@ test "a trimmed Yagi's worst SWR is within 10% of the second solver's" {
   expect_true_match(described, trim.improve(described, assess(described, described.values())))
 }
 
-fn assess_yagi(yagi: Yagi, band: Str, options: Str) -> Design {
-  var text = "band {band}\nfeed rod0\n"
-  for at, rod in yagi.rods {
-    text += element("rod{at}", rod.x, rod.length, "diameter {yagi.diameter} {options}")
-  }
-
-  assess(parser.parse(text), [])
-}
-
-// The difference halves each time that the count of segments is doubled.
 test "thin Yagis in fine segments agree with Hallén's equation" {
   var rng = random.new(each(0..12)), rods = List<Rod>()
   for x in [0.0, -100.0 - 200.0 * rng.float(), 100.0 + 200.0 * rng.float()] {
@@ -262,53 +252,10 @@ test "thin Yagis in fine segments agree with Hallén's equation" {
   }
 
   yagi = Yagi { rods, diameter: 0.1, gap: rods[0].length / 161.0 }
-  found = assess_yagi(yagi, "300 to 300 MHz", "segments 161").swept.readings[0]
+  places = rods.map(rod => (rod.x, rod.length))
+  described = described_yagi("band 300 to 300 MHz", "diameter 0.1 segments 161", places)
+  found = assess(described, []).swept.readings[0]
   expected = yagi.solve(300.0)
   expect (found.impedance - expected.impedance).abs() < 0.01 * expected.impedance.abs()
   expect found.forward_gain.is_near(expected.forward_gain, 0.015 * expected.forward_gain)
-}
-
-fn of_six_rods(places: [(F64, F64)]) -> Yagi {
-  Yagi {
-    rods: places.map(((x, length)) => Rod { x, length }),
-    diameter: 6.0,
-    gap: places[0].1 / 19.0,
-  }
-}
-
-fn worst_swr_by_hallen(yagi: Yagi) -> F64 {
-  var worst = 1.0
-  for megahertz in [160.0, 161.5, 163.0] {
-    impedance = yagi.solve(megahertz).impedance
-    reflected =
-      (impedance.re - 50.0).hypot(impedance.im) / (impedance.re + 50.0).hypot(impedance.im)
-    worst = max(worst, (1.0 + reflected) / (1.0 - reflected))
-  }
-
-  worst
-}
-
-// These are the figures in README.md. Each design is what `trim` found for its band.
-test "a long Yagi holds its match if it's trimmed for a band that reaches a little higher" {
-  tight = of_six_rods([
-    (0.0, 869.9),
-    (-498.9, 899.3),
-    (344.5, 845.8),
-    (864.7, 820.2),
-    (1506.6, 814.4),
-    (2104.5, 820.8),
-  ])
-  expect assess_yagi(tight, "160 to 163 MHz", "").meets(1.5)
-  expect worst_swr_by_hallen(tight).is_near(2.85, 0.05)
-
-  wider = of_six_rods([
-    (0.0, 864.2),
-    (-499.4, 900.5),
-    (367.0, 840.8),
-    (878.0, 815.7),
-    (1514.1, 811.8),
-    (2104.4, 817.7),
-  ])
-  expect assess_yagi(wider, "160 to 164 MHz", "").meets(1.5)
-  expect worst_swr_by_hallen(wider) < 1.4
 }

@@ -43,21 +43,21 @@ test "a missing file or a wrong command exits with 2" with scenarios {
   })
 }
 
-// The feed's current is 1 volt over the 67.0 - j8.0 ohms in the report.
+// The feed's current is 1 volt over the 69.7 - j0.1 ohms in the report.
 test "--currents lists every segment, and marks the feed" with scenarios {
   with_tool(() => {
     expect run_command("solve vee --currents").stdout.contains("""
       CURRENTS AT 161.500 MHz, FOR 1 VOLT AT THE FEED
       Wire    Segment      mA  Phase
-      west          1   3.039    2.0
-      west          2   8.310    2.7
-      west          3  12.054    3.9
-      west          4  14.190    5.7
-      middle        1  14.819    6.8  feed
-      east          1  14.190    5.7
-      east          2  12.054    3.9
-      east          3   8.310    2.7
-      east          4   3.039    2.0
+      west          1   3.232   -4.8
+      west          2   8.206   -4.1
+      west          3  11.857   -2.9
+      west          4  13.897   -1.0
+      middle        1  14.344    0.1  feed
+      east          1  13.897   -1.0
+      east          2  11.857   -2.9
+      east          3   8.206   -4.1
+      east          4   3.232   -4.8
       """)
   })
 }
@@ -65,13 +65,13 @@ test "--currents lists every segment, and marks the feed" with scenarios {
 test "trim reports on the very antenna whose dimensions it prints" with scenarios {
   with_tool(() => {
     write_file("short", vee.replace("arm 420", "arm 350"))
-    write_file("cut", vee.replace("arm 420", "arm 425"))
+    write_file("cut", vee.replace("arm 420", "arm 421.4"))
     changes = """
       TRIMMING
                                 Before  After
-      arm (mm)                     350    425
-      Worst SWR                  12.54   1.20
-      Least forward gain (dBi)   -3.64   2.08
+      arm (mm)                     350  421.4
+      Worst SWR                  11.60   1.20
+      Least forward gain (dBi)   -3.35   2.08
       """
     report = run_command("solve cut").stdout
     expect run_command("trim short") == CommandResult { stdout: "{changes}\n\n{report}" }
@@ -92,10 +92,10 @@ test "trim exits with 4 if it misses the goal, and still prints its best" with s
 // A reflector's pull on the gain fades up the band, while the match is worst at the bottom.
 const two_elements = """
   band 160 to 163 MHz checks 3
-  point r1 at -300, -470, 0
-  point r2 at -300, 470, 0
-  point f1 at 0, -425, 0
-  point f2 at 0, 425, 0
+  point r1 at -300, -465, 0
+  point r2 at -300, 465, 0
+  point f1 at 0, -420, 0
+  point f2 at 0, 420, 0
   wire reflector from r1 to r2 diameter 6 segments 7
   wire driven from f1 to f2 diameter 6 segments 7
   feed driven
@@ -104,14 +104,14 @@ const two_elements = """
 
 test "the match is told at its worst frequency, and the gain at its own" with scenarios {
   with_tool(() => {
-    (goal, verdict) = each((1.2, "misses"), (1.29, "meets"))
+    (goal, verdict) = each((1.2, "misses"), (1.25, "meets"))
     write_file("pair", "{two_elements}goal swr {goal}")
     expect run_command("solve pair").stdout.ends_with("""
-      160.000  41.9 - j8.0  1.29     0.07         6.37     -4.28
-      161.500  46.1 + j0.3  1.09     0.01         6.20     -4.70
-      163.000  50.0 + j8.2  1.18     0.03         6.03     -4.82
-      Worst SWR: 1.29 at 160.000 MHz, which {verdict} the goal of {goal}.
-      Least forward gain, after the loss: 6.00 dBi at 163.000 MHz.
+      160.000  42.6 - j7.0  1.25     0.05         6.34     -4.37
+      161.500  46.7 + j1.3  1.08     0.01         6.17     -4.73
+      163.000  50.6 + j9.1  1.20     0.04         6.01     -4.80
+      Worst SWR: 1.25 at 160.000 MHz, which {verdict} the goal of {goal}.
+      Least forward gain, after the loss: 5.97 dBi at 163.000 MHz.
 
       """)
   })
@@ -256,9 +256,9 @@ test "the quad that's built from its trimmed cutting list meets the goal too" wi
   with_tool(() => {
     // These are the dimensions that `trim` finds. Each corner is half a side from the middle.
     trimmed = quad
-      .replace("170 from", "169.3 from")
-      .replace("185 from", "178.1 from")
-      .replace("130 from", "104.2 from")
+      .replace("170 from", "169.4 from")
+      .replace("185 from", "178 from")
+      .replace("130 from", "103.5 from")
     write_file("quad", trimmed)
     printed = run_command("solve quad").stdout
     expect printed.contains("which meets the goal of 1.3.")

@@ -1,14 +1,21 @@
 // The method of moments. The current is a sum of triangles, each of which rises along one segment
 // to a node, and falls along another. Their heights are chosen so that the electric field along the
 // wires, averaged over each triangle, cancels the feed's (Galerkin's method).
+//
+// A triangle's sides bulge a little, as a real current does. At a fraction t along a segment, each
+// has `bulge * t * (1 - t)` added to its height.
 import math { pi, tau }
 import ./antenna { Antenna, Node, Segment }
 import ./complex { Complex }
 import ./coupling { Coupling }
 import ./matrix { Matrix }
+import ./tip { Tip }
 
 // The impedance of free space, in ohms.
 pub const space_ohms = 376.730313
+
+// Turns a coupling's effect on a triangle into ohms.
+const coupling_ohms = Complex { im: space_ohms / (4.0 * pi) }
 
 // Rounding leaves an error of around 1e-12 ohms, so a resistance below this may be mostly error.
 const min_resistance = 1e-6
@@ -23,6 +30,16 @@ fn Half.rise(self) -> F64 {
   if @ramp == 1 { @sign } else { -@sign }
 }
 
+fn mean_height(bulge: F64) -> F64 { 0.5 + bulge / 6.0 }
+
+// The half's current as a sum of its segment's two ramps, with the bulge spread evenly over them.
+fn Half.current(self, bulge: F64) -> [F64; 2] {
+  [@sign * (F64(1 - @ramp) + bulge / 6.0), @sign * (F64(@ramp) + bulge / 6.0)]
+}
+
+// The same for its charge, which is the current's slope.
+fn Half.charge(self, bulge: F64) -> [F64; 2] { [@rise() + @sign * bulge, @rise() - @sign * bulge] }
+
 type Correction { first: Size, second: Size, coupling: Coupling }
 
 // All of an antenna's equations that's the same at every frequency.
@@ -32,15 +49,22 @@ pub type Model {
   feed: Size,
   triangles: Size,
   halves: List<List<Half>>,  // For each segment.
+  tips: List<Tip>,           // For each segment. It's all zeros for one with no free end.
   corrections: List<Correction>,
 }
   claim @feed < @segments.size
   claim every at, segment in @segments { segment.is_feed == (at == @feed) }
 
-// A segment's current in amperes, for one volt at the feed. It's linear between the two ends.
-pub data Current { segment: Segment, at_start: Complex, at_end: Complex }
+// A segment's current in amperes, for one volt at the feed.
+pub data Current { segment: Segment, at_start: Complex, at_end: Complex, bulge: F64 }
 
-pub fn Current.at(self, fraction: F64) -> Complex { @at_start + (@at_end - @at_start) * fraction }
+pub fn Current.at(self, fraction: F64) -> Complex {
+  @at_start
+    + (@at_end - @at_start) * fraction
+    + (@at_start + @at_end) * (@bulge * fraction * (1.0 - fraction))
+}
+
+pub fn Current.mean(self) -> Complex { (@at_start + @at_end) * mean_height(@bulge) }
 
 pub data Solution { megahertz: F64, impedance: Complex, currents: List<Current> }
 
@@ -80,12 +104,19 @@ fn place_triangles(segments: [Segment]) -> (Size, List<List<Half>>) {
   (triangle, halves)
 }
 
+// An end is free if no triangle peaks there.
+fn tip_of(segment: Segment, halves: [Half]) -> Tip {
+  if halves.any(half => half.ramp == 0) and halves.any(half => half.ramp == 1) { return Tip {} }
+  tip.of_segment(segment.axis().length(), segment.radius)
+}
+
 pub fn Model.new(built: Antenna) -> Model {
   claim identical(result.segments, built.segments())
 
   segments = built.segments()
   feed = segments.find_where(segment => segment.is_feed) else panic("an Antenna has a feed")
   (triangles, halves) = place_triangles(segments)
+  tips = List.filled_by(segments.size, at => tip_of(segments[at], halves[at]))
   var corrections = List<Correction>()
   for first in 0..segments.size {
     for second in first..segments.size {
@@ -95,7 +126,12 @@ pub fn Model.new(built: Antenna) -> Model {
     }
   }
 
-  Model { top_megahertz: built.band.high, segments, feed, triangles, halves, corrections }
+  Model { top_megahertz: built.band.high, segments, feed, triangles, halves, tips, corrections }
+}
+
+// Current curves along a wire as a sine of the wavelength does, and more sharply at a free end.
+fn Model.bulge(self, segment: Size, k: F64) -> F64 {
+  k * k * @segments[segment].axis().length_squared() / 4.0 + @tips[segment].bulge
 }
 
 // Adds the voltage that each triangle on one segment induces in each on the other, and the reverse.
@@ -108,17 +144,26 @@ fn Model.add_coupling(
   coupled: Coupling,
   k: F64,
 ) {
-  ohms = Complex { im: space_ohms / (4.0 * pi) }
   alignment = k * @segments[first].axis().dot(@segments[second].axis())
-  charges = coupled.total() / k
+  (bulge_a, bulge_b) = (@bulge(first, k), @bulge(second, k))
   for a in @halves[first] {
     for b in @halves[second] {
-      impedance = ohms * (
-        coupled.ramps[a.ramp][b.ramp] * (a.sign * b.sign * alignment)
-          - charges * (a.rise() * b.rise())
+      impedance = coupling_ohms * (
+        coupled.between(a.current(bulge_a), b.current(bulge_b)) * alignment
+          - coupled.between(a.charge(bulge_a), b.charge(bulge_b)) / k
       )
       impedances.add(a.triangle, b.triangle, impedance)
       if first != second { impedances.add(b.triangle, a.triangle, impedance) }
+    }
+  }
+}
+
+// A tip's relief only acts on its own charge, so it neither radiates nor takes any power.
+fn Model.add_relief(self, edit impedances: Matrix, segment: Size, k: F64) {
+  for a in @halves[segment] {
+    for b in @halves[segment] {
+      charges = @tips[segment].relief * a.rise() * b.rise() / k
+      impedances.add(a.triangle, b.triangle, coupling_ohms * charges)
     }
   }
 }
@@ -130,6 +175,8 @@ fn Model.impedances(self, k: F64) -> Matrix {
       sampled = coupling.sampled(@segments[first], @segments[second], k)
       @add_coupling(edit impedances, first, second, sampled, k)
     }
+
+    @add_relief(edit impedances, first, k)
   }
 
   for near in @corrections {
@@ -139,22 +186,28 @@ fn Model.impedances(self, k: F64) -> Matrix {
   impedances
 }
 
-// One volt is spread evenly along the feed, where a half's mean height is a half.
-fn Model.voltages(self) -> List<Complex> {
+// One volt is spread evenly along the feed.
+fn Model.voltages(self, k: F64) -> List<Complex> {
   // No triangle is driven unless it crosses the feed.
   claim every triangle, voltage in result {
     voltage == Complex {} or any half in @halves[@feed] { half.triangle == triangle }
   }
 
   var voltages = List.filled(@triangles, Complex {})
-  for half in @halves[@feed] { voltages[half.triangle].re += half.sign / 2.0 }
+  height = mean_height(@bulge(@feed, k))
+  for half in @halves[@feed] { voltages[half.triangle].re += half.sign * height }
   voltages
 }
 
-fn Model.current(self, segment: Size, heights: [Complex]) -> Current {
+fn Model.current(self, segment: Size, heights: [Complex], k: F64) -> Current {
   var ends = [Complex {}; 2]
   for half in @halves[segment] { ends[half.ramp] += heights[half.triangle] * half.sign }
-  Current { segment: @segments[segment], at_start: ends[0], at_end: ends[1] }
+  Current {
+    segment: @segments[segment],
+    at_start: ends[0],
+    at_end: ends[1],
+    bulge: @bulge(segment, k),
+  }
 }
 
 pub fn Model.solve(self, megahertz: F64) -> Solution {
@@ -165,18 +218,19 @@ pub fn Model.solve(self, megahertz: F64) -> Solution {
     identical(result.currents.map(current => current.segment), @segments)
   }
 
-  // The impedance is one volt over the current in the middle of the segment that's marked as fed.
+  // The impedance is one volt over the mean current on the segment that's marked as fed.
   claim if succeeds {
     every current in result.currents {
       if current.segment.is_feed {
-        identical(result.impedance, Complex { re: 1.0 } / current.at(0.5))
+        identical(result.impedance, Complex { re: 1.0 } / current.mean())
       }
     }
   }
 
-  heights = @impedances(wavenumber(megahertz)).solve(@voltages()) else fail NoSolution { megahertz }
-  currents = List.filled_by(@segments.size, segment => @current(segment, heights))
-  impedance = Complex { re: 1.0 } / currents[@feed].at(0.5)
+  k = wavenumber(megahertz)
+  heights = @impedances(k).solve(@voltages(k)) else fail NoSolution { megahertz }
+  currents = List.filled_by(@segments.size, segment => @current(segment, heights, k))
+  impedance = Complex { re: 1.0 } / currents[@feed].mean()
   if not (impedance.re >= min_resistance and impedance.abs().is_finite()) {
     fail NoSolution { megahertz }
   }

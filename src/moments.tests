@@ -1,3 +1,4 @@
+import ./hallen { Rod, Yagi }
 import ./models { dipole, element, meter_band, square_loop }
 import ./parser
 
@@ -12,8 +13,13 @@ fn is_within(percent: F64, found: F64, expected: F64) -> Bool {
   found.is_near(expected, expected.abs() * percent / 100.0)
 }
 
-test "a half-wave dipole agrees with the first example in NEC-2's manual" {
-  expect (ohms(dipole(500.0, "diameter 2")) - Complex { re: 82.7, im: 46.3 }).abs() < 1.5
+test "a half-wave dipole agrees with Hallén's equation, however it's divided" {
+  // The current isn't free to curve within the feed's gap, so a long gap is a little further off.
+  (count, margin) = each((7, 2.0), (21, 1.0), (41, 1.0))
+  diameter = each(0.01, 0.5, 2.0, 6.0)
+  tube = Yagi { rods: [Rod { x: 0.0, length: 500.0 }], diameter, gap: 500.0 / F64(count) }
+  found = ohms(dipole(500.0, "diameter {diameter} segments {count}"))
+  expect (found - tube.solve(299.792458).impedance).abs() < margin
 }
 
 test "a short dipole has the textbook's resistance, and is a capacitor" {
@@ -73,9 +79,27 @@ test "two antennas hear each other equally" {
     point b at 220, 250, 60
     wire other from a to b diameter 5 segments 7
     """
-  heard_by_other = solved(pair).currents[11 + 1].at(0.5)
-  heard_by_rod = solved(pair.replace("feed rod", "feed other segment 2")).currents[5].at(0.5)
+  number = each(1, 2, 7)
+  heard_by_other = solved(pair).currents[10 + number].mean()
+  heard_by_rod = solved(pair.replace("feed rod", "feed other segment {number}")).currents[5].mean()
   expect (heard_by_other - heard_by_rod).abs() < 1e-9 * heard_by_rod.abs()
+}
+
+test "a stub of one segment is the same whichever way it runs, and wherever it's listed" {
+  arms = """
+    {meter_band}
+    point hub at 0, 0, 0
+    point left at 0, -240, 0
+    point right at 0, 240, 0
+    point top at 0, 0, 90
+    wire left from left to hub diameter 4 segments 5
+    wire right from hub to right diameter 4 segments 5
+    feed left
+
+    """
+  expected = ohms(arms + "wire stub from hub to top diameter 4 segments 1")
+  stub = "wire stub from {each("hub to top", "top to hub")} diameter 4 segments 1\n"
+  expect (ohms(stub + arms) - expected).abs() < 1e-4 * expected.abs()
 }
 
 test "current is shared out at a joint, and is zero at a free end" {

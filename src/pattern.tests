@@ -80,3 +80,10 @@ test "any tangle of wires radiates all the power that it's fed" (seed: u8) {
   solution = solved(text) catch antenna.Refusal(_) { return }
   expect mean_gain(solution).is_near(1.0, 0.002)
 }
+
+// Its current bulges most in long segments, and at a tip.
+test "a thick rod radiates all the power that it's fed, in any segment" {
+  rod = dipole(480.0, "diameter {each(1, 12)} segments 5")
+  solution = solved(rod.replace("feed rod", "feed rod segment {each(1..=3)}"))
+  expect mean_gain(solution).is_near(1.0, 0.002)
+}

@@ -160,13 +160,12 @@ fn mismatch(described: Description, swept: Sweep) -> Text {
   "MISMATCH TO {described.cable_ohms} OHM CABLE\n{table}{summary}"
 }
 
-// Lists the current in the middle of each segment, flowing from its wire's first point to its
-// second.
+// Lists the mean current on each segment, flowing from its wire's first point to its second.
 fn currents(described: Description, built: Antenna, solution: Solution) -> Text {
   var rows: List<List<Text>> = [["Wire", "Segment", "mA", "Phase"]], listed = 0
   for index, rod in built.rods {
     for at, current in solution.currents[listed..listed + rod.segments.size] {
-      amperes = current.at(0.5)
+      amperes = current.mean()
       var row: List<Text> = [
         described.wires[index].name,
         "{at + 1}",

@@ -1,6 +1,6 @@
 // Charge crowds toward a wire's free end, far more tightly than its last segment can show. Left
-// out, that makes every rod act shorter than it is. The crowding is too small to depend on the
-// frequency, so it's worked out once, for a thin-walled tube that's open at its end.
+// out, that makes every rod act shorter than it is. It happens over too short a way to depend on
+// the frequency, so it's worked out once, for a thin-walled tube that's open at its end.
 
 // How the last segment differs from any other. Its charge slopes from 1 + `bulge` times its mean at
 // the tip to 1 - `bulge` times at its other end, which centers it where it really is. A slope still

@@ -22,4 +22,4 @@ test "$(awk '$1 == "long" && ($2 == 1 || $2 == 1501) { print $3, $4 }' report | 
 describe_wire 880 100000 > fine.txt
 "$PROGRAM" solve fine.txt > report
 test "$(grep -c '^16[0-3]\.' report)" = 100000
-grep -qF 'Worst SWR: 1.57 at 160.000 MHz' report
+grep -qF 'Worst SWR: 1.52 at 160.000 MHz' report

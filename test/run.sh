@@ -13,7 +13,7 @@ expect_text solved 'which misses the goal of 1.5.'
 
 # `set -e` checks that each of these meets its goal. Searches from four seeds all found these gains.
 "$PROGRAM" trim "$examples/yagi.txt" > trimmed
-expect_text trimmed 'Least forward gain (dBi)    7.58   8.72'
+expect_text trimmed 'Least forward gain (dBi)    7.47   8.72'
 
 "$PROGRAM" trim "$examples/quad.txt" > trimmed
 expect_text trimmed 'Least forward gain, after the loss: 7.83 dBi'
