@@ -179,12 +179,13 @@ test "Yagis that were trimmed to the edge of their match are told the SWR that t
 }
 
 // Solves the design's rods by Hallén's equation, with the same gap, at the same frequencies.
-fn expect_true_match(described: Description, told: Design) {
+fn expect_true_match(described: Description, told: Design, steps: Int = 24) {
   rods = told.built.rods
   yagi = Yagi {
     rods: rods.map(rod => Rod { x: rod.segments[0].start.position.x, length: rod.length }),
     diameter: rods[0].diameter,
     gap: rods[0].length / F64(rods[0].segments.size),
+    steps,
   }
 
   cable = Complex { re: described.cable_ohms }
@@ -243,6 +244,34 @@ test "a trimmed Yagi's worst SWR is within 10% of the second solver's" {
   set_time_limit(120s)
   described = drawn_yagi(each(4, 13, 15), "")
   expect_true_match(described, trim.improve(described, assess(described, described.values())))
+}
+
+const packed_uhf = [
+  (0.0, 292.9),
+  (-40.3, 324.9),
+  (26.6, 306.2),
+  (220.1, 295.4),
+  (474.9, 288.6),
+  (726.6, 290.4),
+]
+
+const packed_fm = [
+  (0.0, 1532.2),
+  (-171.7, 1671.3),
+  (136.7, 1593.0),
+  (1157.0, 1536.8),
+  (2467.3, 1505.5),
+  (3746.0, 1516.2),
+]
+
+// `trim` found these for one frequency, with a director 0.04 wavelengths from the fed rod. In its
+// usual steps, the second solver is over 10% from its own answer in finer ones.
+test "tightly packed Yagis agree with the second solver once its steps are fine enough" {
+  set_time_limit(120s)
+  (megahertz, diameter, rods) = each((450, 3, packed_uhf), (88, 8, packed_fm))
+  described =
+    described_yagi("band {megahertz} to {megahertz} MHz checks 1", "diameter {diameter}", rods)
+  expect_true_match(described, assess(described, []), steps: 64)
 }
 
 test "thin Yagis in fine segments agree with Hallén's equation" {

@@ -7,16 +7,18 @@ import ./matrix { Matrix }
 
 pub data Rod { x: F64, length: F64 }
 
-// The first rod is fed, across a `gap` in its middle.
-pub data Yagi { rods: List<Rod>, diameter: F64, gap: F64 }
+// The first rod is fed, across a `gap` in its middle. There are `steps` from a rod's middle to its
+// tip, and its other half carries the same current.
+pub data Yagi { rods: List<Rod>, diameter: F64, gap: F64, steps: Int = 24 }
 
 pub data Figures { impedance: Complex, forward_gain: F64 }
 
 const space_ohms = 376.73
-const steps = 24  // From a rod's middle to its tip. Its other half carries the same current.
 const samples = 24
 
-fn Rod.node(self, at: Int) -> F64 { @length / 2.0 * (pi / 2.0 * F64(at) / F64(steps)).sin() }
+fn Yagi.node(self, rod: Rod, at: Int) -> F64 {
+  rod.length / 2.0 * (pi / 2.0 * F64(at) / F64(@steps)).sin()
+}
 
 // The mean of `f` from 0 to 1.
 fn mean(f: fn(F64) -> Complex) -> Complex {
@@ -42,7 +44,7 @@ fn Yagi.potential(self, on: Rod, y: F64, source: Rod, node: Int, k: F64) -> Comp
   for foot in [node - 1, node + 1] {
     if foot < 0 { continue }
     for side in [y, -y] {
-      (from, to) = (source.node(node) - side, source.node(foot) - side)
+      (from, to) = (@node(source, node) - side, @node(source, foot) - side)
       total += if on.x != source.x {
         ramp_potential(from, to, (on.x - source.x).abs(), k)
       } else {
@@ -57,17 +59,17 @@ fn Yagi.potential(self, on: Rod, y: F64, source: Rod, node: Int, k: F64) -> Comp
 
 // Each rod has a current at each node but its tip, and then the size of its free wave.
 fn Yagi.unknowns(self, k: F64) -> List<Complex> {
-  var equations = Matrix.zero(@rods.size * (steps + 1)), drive = List<Complex>()
+  var equations = Matrix.zero(@rods.size * (@steps + 1)), drive = List<Complex>()
   for index, on in @rods {
-    for at in 0..=steps {
-      (row, y) = (drive.size, on.node(at))
+    for at in 0..=@steps {
+      (row, y) = (drive.size, @node(on, at))
       for other, source in @rods {
-        for node in 0..steps {
-          equations.add(row, other * (steps + 1) + node, @potential(on, y, source, node, k))
+        for node in 0..@steps {
+          equations.add(row, other * (@steps + 1) + node, @potential(on, y, source, node, k))
         }
       }
 
-      equations.add(row, index * (steps + 1) + steps, Complex { re: (k * y).cos() })
+      equations.add(row, index * (@steps + 1) + @steps, Complex { re: (k * y).cos() })
       wave = mean(t => Complex { im: -tau / space_ohms * (k * (y - @gap * (t - 0.5)).abs()).sin() })
       drive.push(if index == 0 { wave } else { Complex {} })
     }
@@ -76,20 +78,21 @@ fn Yagi.unknowns(self, k: F64) -> List<Complex> {
   equations.solve(drive) else panic("rods that are apart have one set of currents")
 }
 
-fn Rod.current(self, unknowns: [Complex], y: F64) -> Complex {
+fn Yagi.current(self, rod: Rod, unknowns: [Complex], y: F64) -> Complex {
   var at = 0
-  while @node(at + 1) < y { at += 1 }
-  next = if at + 1 < steps { unknowns[at + 1] } else { Complex {} }
-  unknowns[at] + (next - unknowns[at]) * ((y - @node(at)) / (@node(at + 1) - @node(at)))
+  while @node(rod, at + 1) < y { at += 1 }
+  next = if at + 1 < @steps { unknowns[at + 1] } else { Complex {} }
+  unknowns[at]
+    + (next - unknowns[at]) * ((y - @node(rod, at)) / (@node(rod, at + 1) - @node(rod, at)))
 }
 
 pub fn Yagi.solve(self, megahertz: F64) -> Figures {
   k = tau * megahertz / 299_792.458
   unknowns = @unknowns(k)
-  fed = mean(t => @rods[0].current(unknowns, t * @gap / 2.0))
+  fed = mean(t => @current(@rods[0], unknowns, t * @gap / 2.0))
   var moment = Complex {}
   for index, rod in @rods {
-    amperes = mean(t => rod.current(unknowns[index * (steps + 1)..], t * rod.length / 2.0))
+    amperes = mean(t => @current(rod, unknowns[index * (@steps + 1)..], t * rod.length / 2.0))
     moment += amperes * Complex.of_phase(k * rod.x) * rod.length
   }
 
