@@ -1,7 +1,10 @@
 # Notes
 
 ## Open questions
-None.
+- **Does the 10% hold where the second solver is itself further off than that?** With rods 0.04
+  wavelengths apart, or a resonance a fraction of a MHz wide, its 24 steps can be over 10% from its
+  own answer in finer ones. There the figures follow the physics (rule 6), and not those 24 steps.
+  README.md gives what was measured.
 
 ## Rules that must always hold
 1. My cable feeds exactly one segment, and it's the one that I named.
@@ -33,7 +36,8 @@ None.
 - Patterns and currents are for the middle of the band. A listed current is the mean along its
   segment, and the impedance is one volt over the feed's.
 - For Yagis of three to six rods, 3 to 12 mm thick, from 88 to 460 MHz, the worst SWR is within 10%
-  of the second solver's, trimmed or not. No margin is added to the band or the goal.
+  of the second solver's, trimmed or not, but for the open question above. No margin is added to the
+  band or the goal.
 - A printed SWR is rounded up, to two places, and a frequency to the nearest kHz.
 - The cutting list gives lengths to 0.001 mm and positions to 0.000001 mm, without the zeros that
   would end them after the first place.
@@ -47,7 +51,8 @@ None.
   at an acute angle have to be that far apart by the end of each one's first segment.
 - A feed is inside another wire if its segment's middle is no farther from that wire's axis than its
   radius, with rounded ends. One within 0.000001 mm of the surface counts as on it. The refusal names
-  the first such wire, and is only given if the model has no other fault.
+  the first such wire, and is only given if the model has no other fault. Like any refusal, it comes
+  before "there's nothing to trim".
 - Trimmed dimensions are whole tenths of a millimeter, or an end of their range, or as they were
   described. The same description always gives the same result.
 - `trim` refuses a description whose own model is refused, or in which no dimension with a range

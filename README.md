@@ -11,8 +11,8 @@ and the mismatch at each frequency checked.
     tmp/antenna trim examples/quad.txt
 
 Trimming first brings the worst SWR down to your goal, and then seeks the most forward gain that
-keeps it there. On four cores, that takes about 2 seconds for a Yagi of three elements, 10 for six,
-and 2 minutes for ten. Solving 3,000 segments at nine frequencies takes 40 seconds and 560 MB.
+keeps it there. On four cores, that takes about 4 seconds for a Yagi of three elements, 30 for six,
+and 3 minutes for ten. Solving 3,000 segments at nine frequencies takes 70 seconds and 560 MB.
 
 It exits with 1 if the model is refused, 2 for a wrong command or an unreadable file, 3 if output
 was lost, 4 if `trim` printed its best design but that misses the goal, 102 if memory ran out, and
@@ -48,19 +48,28 @@ is inside another wire.
 The model is bare, lossless metal in free space, with a balanced feed. Describe a metal boom or mast
 as wires, keep the antenna clear of the ground, and use a balun.
 
+The figures are for rods that end as **open, thin-walled tubes, cut square** to the listed length.
+A solid rod, or a tube with a metal cap, acts a little longer. Ends count as rounded only in the
+checks for touching and for room at the feed.
+
 ## How far to trust the figures
 
-- **Give the top of your band about 0.6% extra.** With the usual segments, rods act a little shorter
-  than they are, and trimming leaves no margin for that. A Yagi of six 6 mm rods that's trimmed to an
-  SWR of 1.50 for 160 to 163 MHz has 2.85 at 163 MHz by a finer method. Trimmed for 160 to 164 MHz,
-  it stays under 1.4 from 160 to 163, for 0.13 dB less gain. Finish with a meter.
+- **A Yagi's worst SWR is usually within 3% of a second solver's.** That was measured on 80 designs
+  that `trim` found, of three to six rods, 3 to 12 mm thick, from 88 to 460 MHz, with gaps of at
+  least 0.08 wavelengths between rods. Half were within 0.6%, 78 within 3%, and all within 6%.
+  Trimming leaves no margin for that, and nothing was compared with a real antenna, so finish with a
+  meter.
+- **Very sharp designs can be further off.** Of 40 more that were trimmed with wider ranges, three
+  were 12%, 16% and 38% from the second solver. Two had rods 0.04 wavelengths apart, and agree once
+  that solver takes finer steps. The third was checked at only 3 frequencies from 300 to 360 MHz, and
+  its match at 360 was gone a quarter of a MHz away. So give a wide band plenty of checks.
 - **Keep wires that run side by side three diameters apart,** axis to axis. Closer ones are accepted,
   but as a transmission line they get too high an impedance: by 20% at one and a half diameters.
 - **The feed's gap is as long as its segment.** That matters for an antenna that's far from a match.
-  A dipole of 0.06 wavelengths gets 1.3 ohms with its usual 3 segments, and 0.7 with 41.
+  A dipole of 0.06 wavelengths gets 1.4 ohms with its usual 3 segments, and 0.7 with 41.
 - **Keep ranges near a design that works.** With the example's ranges, any start that was tried ends
-  at the same gain. With rods from 500 to 1300 mm and a goal of 1.15, starts end anywhere from -0.2
-  to 7.5 dBi, and some miss the goal.
+  at the same gain. With rods from 500 to 1300 mm and a goal of 1.15, starts end anywhere from -1.3
+  to 7.5 dBi, and may miss the goal.
 
 ## What's proved
 
@@ -69,7 +78,7 @@ runs that finish: they don't rule out a crash, or that a good model is refused.
 
 - **The feed.** A description is accepted only if it has exactly one `feed` line. Just one of the
   solver's segments is marked as the feed, and it's the one that the line names. The impedance comes
-  from that segment's current, and the cutting list says to break the wire in its middle.
+  from that segment's mean current, and the cutting list says to break the wire in its middle.
 - **Room for the feed.** A design only gets figures if the middle of its feed segment is farther from
   every other wire's axis than that wire's radius. This check refuses none that's clear by more than
   0.000001 mm. Measuring the distance is only tested, and the list rounds the place to 0.001 mm.
@@ -96,11 +105,12 @@ runs that finish: they don't rule out a crash, or that a good model is refused.
 ## What's only tested
 
 - The physics, including that the solver drives the marked feed and carries current through joints,
-  and the formulas for SWR, loss and gain. Impedances are compared with NEC-2's dipole example and
-  with textbook formulas for a short dipole, a small loop, a transmission line and a folded dipole.
-  Gains are compared with the NBS's measured Yagis. Those figures are from memory, so thin Yagis are
-  also compared with a second solver, which uses Hallén's equation. Random tangles of wire have to
-  radiate the power that they're fed.
+  and the formulas for SWR, loss and gain. Impedances are compared with textbook formulas for a
+  short dipole, a small loop, a transmission line and a folded dipole, and gains with the NBS's
+  measured Yagis. Those figures are from memory. So dipoles and Yagis of real sizes, trimmed or not,
+  are also compared with a second solver, which uses Hallén's equation, and a dipole and a ground
+  plane with the owner's figures. The charge at a rod's tip is compared with a charged tube's. Random
+  tangles of wire have to radiate the power that they're fed.
 - Splitting the description into lines and words, reading its lengths, band, cable and goal, and
   working out where each point is. The proofs start from those.
 - That good models are accepted, and that frequencies are evenly spaced inside the band.
