@@ -32,7 +32,8 @@
 - Ends count as rounded for touching, so two 12 mm tubes with a 10 mm feed wire between them are
   refused. One fed rod describes the same dipole.
 - Forward gain is judged at the frequency where it's least, after the loss to mismatch.
-- Gains are for the polarization that suits the antenna best. One below -99 dBi is printed as `null`.
+- Gains are for the polarization that suits the antenna best. One below -99 dBi is printed as
+  `null`.
 - Patterns and currents are for the middle of the band. A listed current is the mean along its
   segment, and the impedance is one volt over the feed's.
 - For Yagis of three to six rods, 3 to 12 mm thick, from 88 to 460 MHz, the worst SWR is within 10%
@@ -50,9 +51,9 @@
 - Wires touch if their axes come within the sum of their radii. Joined wires that leave their joint
   at an acute angle have to be that far apart by the end of each one's first segment.
 - A feed is inside another wire if its segment's middle is no farther from that wire's axis than its
-  radius, with rounded ends. One within 0.000001 mm of the surface counts as on it. The refusal names
-  the first such wire, and is only given if the model has no other fault. Like any refusal, it comes
-  before "there's nothing to trim".
+  radius, with rounded ends. One within 0.000001 mm of the surface counts as on it. The refusal
+  names the first such wire, and is only given if the model has no other fault. Like any refusal, it
+  comes before "there's nothing to trim".
 - Trimmed dimensions are whole tenths of a millimeter, or an end of their range, or as they were
   described. The same description always gives the same result.
 - `trim` refuses a description whose own model is refused, or in which no dimension with a range

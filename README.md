@@ -42,8 +42,8 @@ Lengths are in millimeters. Forward is +x, left is +y and up is +z. Lines may co
 | `feed WIRE [segment NUMBER]` | Exactly one. It's the wire's middle segment, or if the wire gives its `segments`, the one counted from its first point. |
 
 A model is refused if a segment is longer than a tenth of the band's shortest wavelength, or shorter
-than twice its diameter, if wires touch anywhere but at a joint, or if the middle of the feed segment
-is inside another wire.
+than twice its diameter, if wires touch anywhere but at a joint, or if the middle of the feed
+segment is inside another wire.
 
 The model is bare, lossless metal in free space, with a balanced feed. Describe a metal boom or mast
 as wires, keep the antenna clear of the ground, and use a balun.
@@ -61,10 +61,11 @@ checks for touching and for room at the feed.
   meter.
 - **Very sharp designs can be further off.** Of 40 more that were trimmed with wider ranges, three
   were 12%, 16% and 38% from the second solver. Two had rods 0.04 wavelengths apart, and agree once
-  that solver takes finer steps. The third was checked at only 3 frequencies from 300 to 360 MHz, and
-  its match at 360 was gone a quarter of a MHz away. So give a wide band plenty of checks.
-- **Keep wires that run side by side three diameters apart,** axis to axis. Closer ones are accepted,
-  but as a transmission line they get too high an impedance: by 20% at one and a half diameters.
+  that solver takes finer steps. The third was checked at only 3 frequencies from 300 to 360 MHz,
+  and its match at 360 was gone a quarter of a MHz away. So give a wide band plenty of checks.
+- **Keep wires that run side by side three diameters apart,** axis to axis. Closer ones are
+  accepted, but as a transmission line they get too high an impedance: by 20% at one and a half
+  diameters.
 - **The feed's gap is as long as its segment.** That matters for an antenna that's far from a match.
   A dipole of 0.06 wavelengths gets 1.4 ohms with its usual 3 segments, and 0.7 with 41.
 - **Keep ranges near a design that works.** With the example's ranges, any start that was tried ends
@@ -79,9 +80,10 @@ runs that finish: they don't rule out a crash, or that a good model is refused.
 - **The feed.** A description is accepted only if it has exactly one `feed` line. Just one of the
   solver's segments is marked as the feed, and it's the one that the line names. The impedance comes
   from that segment's mean current, and the cutting list says to break the wire in its middle.
-- **Room for the feed.** A design only gets figures if the middle of its feed segment is farther from
-  every other wire's axis than that wire's radius. This check refuses none that's clear by more than
-  0.000001 mm. Measuring the distance is only tested, and the list rounds the place to 0.001 mm.
+- **Room for the feed.** A design only gets figures if the middle of its feed segment is farther
+  from every other wire's axis than that wire's radius. This check refuses none that's clear by more
+  than 0.000001 mm. Measuring the distance is only tested, and the list rounds the place to 0.001
+  mm.
 - **Joints.** Each wire is an unbroken chain of segments between the two points that it names, so
   wires that name the same point stay joined.
 - **Touching.** A model is accepted only if every pair of wires passes the check for touching, with
@@ -91,9 +93,9 @@ runs that finish: they don't rule out a crash, or that a good model is refused.
   divided by its count, is within the two limits above, and the test of those limits refuses no
   length that's within them. The solver's segments have their wire's radius, and each spans an equal
   share of it, to 0.00001 mm in each coordinate.
-- **The match.** The `Worst SWR` line gives the highest SWR of the frequencies checked, and says that
-  the goal is met just when it's met at all of them. The `Least forward gain` line gives the lowest
-  gain. Both ends of the band are among those frequencies.
+- **The match.** The `Worst SWR` line gives the highest SWR of the frequencies checked, and says
+  that the goal is met just when it's met at all of them. The `Least forward gain` line gives the
+  lowest gain. Both ends of the band are among those frequencies.
 - **Whose figures they are.** The reading at each frequency comes from solving the antenna that the
   cutting list is made from, with your cable.
 - **Trimming.** `solve` reports on your own dimensions, and `trim` on some within your ranges. A
@@ -109,8 +111,8 @@ runs that finish: they don't rule out a crash, or that a good model is refused.
   short dipole, a small loop, a transmission line and a folded dipole, and gains with the NBS's
   measured Yagis. Those figures are from memory. So dipoles and Yagis of real sizes, trimmed or not,
   are also compared with a second solver, which uses Hallén's equation, and a dipole and a ground
-  plane with the owner's figures. The charge at a rod's tip is compared with a charged tube's. Random
-  tangles of wire have to radiate the power that they're fed.
+  plane with the owner's figures. The charge at a rod's tip is compared with a charged tube's.
+  Random tangles of wire have to radiate the power that they're fed.
 - Splitting the description into lines and words, reading its lengths, band, cable and goal, and
   working out where each point is. The proofs start from those.
 - That good models are accepted, and that frequencies are evenly spaced inside the band.
