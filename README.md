@@ -82,8 +82,8 @@ runs that finish: they don't rule out a crash, or that a good model is refused.
   from that segment's mean current, and the cutting list says to break the wire in its middle.
 - **Room for the feed.** A design only gets figures if the middle of its feed segment is farther
   from every other wire's axis than that wire's radius. This check refuses none that's clear by more
-  than 0.000001 mm. Measuring the distance is only tested, and the list rounds the place to 0.001
-  mm.
+  than 0.000001 mm. Working out that middle and its distance is only tested, and the cutting list
+  rounds the place to 0.001 mm.
 - **Joints.** Each wire is an unbroken chain of segments between the two points that it names, so
   wires that name the same point stay joined.
 - **Touching.** A model is accepted only if every pair of wires passes the check for touching, with
