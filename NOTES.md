@@ -1,10 +1,7 @@
 # Notes
 
 ## Open questions
-- **Does the 10% hold where the second solver is itself further off than that?** With rods 0.04
-  wavelengths apart, or a resonance a fraction of a MHz wide, its 24 steps can be over 10% from its
-  own answer in finer ones. There the figures follow the physics (rule 6), and not those 24 steps.
-  README.md gives what was measured.
+None.
 
 ## Rules that must always hold
 1. My cable feeds exactly one segment, and it's the one that I named.
@@ -13,15 +10,30 @@
    their thickness, whether I described it or the trimmer did.
 4. The match that I'm told is the one at the worst frequency checked, and both ends of my band are
    checked.
-5. Trimming never hands me a worse antenna than mine, or a dimension outside the range that I gave.
+5. Trimming never hands me a design that ranks below my own in the order below, or a dimension
+   outside the range that I gave.
 6. The figures are those of the antenna in the cutting list, and they agree with physics.
 7. The place where I'm told to break the fed wire is never inside another wire, whether I described
    the design or the trimmer found it.
+8. I'm told that an arc meets its goal only if the antenna in the cutting list meets it at every
+   whole degree of the arc, at every frequency checked.
 
 ## Other rules
-- The match comes before gain. Of the designs that meet the SWR goal, trimming takes the one with
-  the most forward gain. If none meets it, it takes the lowest SWR, whatever the gain. Rejection of
-  signals from behind is printed, but plays no part.
+- Designs rank by match, then rejection, then gain. One that misses the SWR goal is judged by its
+  SWR alone, and loses to any that meets it. Of those that meet it, the least shortfall wins, which
+  is the most dB by which any arc misses its goal, or 0. With equal shortfalls, even above 0, the
+  most forward gain wins.
+- Rejection is the forward gain less the gain toward a bearing, at one frequency, to the nearest
+  millionth of a dB. Both gains are taken before the loss to mismatch, and neither counts as below
+  -99 dBi.
+- An arc is told its least rejection, rounded down to a tenth. Among equals, it's told the lowest
+  frequency, and then the first bearing along the arc.
+- An arc's goal that's finer than a millionth of a dB is printed as given, and counts as the next
+  millionth up. That changes no verdict, and makes every shortfall a whole count of millionths.
+- A bearing is written without a decimal point, as a count is. An arc may share its name with a
+  wire, a point or a dimension.
+- If `trim` misses the SWR goal, its message names no arc. Otherwise it names just those that are
+  missed, in the description's order.
 - Trimming makes one search, which may end at a poor design if the ranges are very wide and the goal
   is tight.
 - A segment may be at most a tenth of the wavelength at the top of the band, and must be at least
@@ -37,8 +49,9 @@
 - Patterns and currents are for the middle of the band. A listed current is the mean along its
   segment, and the impedance is one volt over the feed's.
 - For Yagis of three to six rods, 3 to 12 mm thick, from 88 to 460 MHz, the worst SWR is within 10%
-  of the second solver's, trimmed or not, but for the open question above. No margin is added to the
-  band or the goal.
+  of the second solver's, trimmed or not. Where that solver is itself off, as its usual 24 steps can
+  be for packed rods or a very sharp resonance, the figures follow the physics. No margin is added
+  to the band or the goal.
 - A printed SWR is rounded up, to two places, and a frequency to the nearest kHz.
 - The cutting list gives lengths to 0.001 mm and positions to 0.000001 mm, without the zeros that
   would end them after the first place.
