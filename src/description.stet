@@ -23,6 +23,16 @@ pub data Feed { wire: Size, segment: Count? }
 pub data Band { low: F64, high: F64, checks: Count }
   where 0.0 < low <= high and (low == high or checks >= 2)
 
+// Whole degrees on the map, clockwise as seen from above.
+pub type Bearing = Int where 0 <= it <= 359
+
+// Rejection is taken to a millionth of a dB, so that rounding errors don't break ties.
+pub type Decibels = Decimal(6)
+
+// Level directions to keep out, clockwise from `from` to `to`, with both included. `goal` is as it
+// was given, and `needed` is the least rejection that meets it.
+pub data Arc { name: Text, from: Bearing, to: Bearing, goal: F64, needed: Decibels }
+
 pub data Description {
   band: Band,
   cable_ohms: F64,
@@ -31,6 +41,8 @@ pub data Description {
   points: List<Point>,
   wires: List<Wire>,
   feed: Feed,
+  aim: Bearing,  // The bearing of forward.
+  arcs: List<Arc>,
 } where feed.wire < wires.size
 
 pub fn Description.values(self) -> List<F64> {
@@ -46,6 +58,12 @@ pub fn Description.positions(self, values: [F64]) -> List<Position> {
 }
 
 pub fn Band.middle(self) -> F64 { (@low + @high) / 2.0 }
+
+pub fn degrees_clockwise(from: Bearing, to: Bearing) -> Int { (to - from).floor_mod(360) }
+
+pub fn Arc.includes(self, bearing: Bearing) -> Bool {
+  degrees_clockwise(@from, bearing) <= degrees_clockwise(@from, @to)
+}
 
 pub fn Point.position(self, values: [F64]) -> Position {
   vectors.vec3(@x.value(values), @y.value(values), @z.value(values))

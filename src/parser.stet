@@ -1,10 +1,13 @@
 // Reads a description, which has one statement on each line, in any order.
-import ./description { Band, Count, Description, Dimension, Feed, Point, Wire, max_count }
+import ./description {
+  Arc, Band, Bearing, Count, Decibels, Description, Dimension, Feed, Point, Wire, max_count,
+}
 import ./formula
 
 const default_checks = 9
 const default_cable_ohms = 50.0
 const default_swr_goal = 1.5
+const default_aim = 0
 const min_diameter = 0.001
 
 table Keyword | usage: Str {
@@ -15,6 +18,8 @@ table Keyword | usage: Str {
   point       | "point NAME at X, Y, Z"
   wire        | "wire NAME from POINT to POINT diameter LENGTH [segments COUNT]"
   feed        | "feed WIRE [segment NUMBER]"
+  aim         | "aim BEARING degrees"
+  reject      | "reject NAME from BEARING to BEARING degrees by GOAL dB"
 }
 
 // `line` is none if the mistake is a statement that's missing.
@@ -39,6 +44,11 @@ fn Statement.number(self, word: Str) -> F64 {
 fn Statement.count(self, word: Str) -> Count {
   if word.to_int() is some(count) and 1 <= count <= max_count { return count }
   fail @mistake("`{word}` isn't a whole number from 1 to {max_count}")
+}
+
+fn Statement.bearing(self, word: Str) -> Bearing {
+  if word.to_int() is some(degrees) and 0 <= degrees <= 359 { return degrees }
+  fail @mistake("`{word}` isn't a whole number from 0 to 359")
 }
 
 // Reads the words that may end a statement, such as `segments 11`.
@@ -242,6 +252,21 @@ fn Statement.feed(self, wire_names: [Text], wires: [Wire]) -> Feed {
   Feed { wire, segment }
 }
 
+fn Statement.aim(self) -> Bearing {
+  [word, "degrees"] = @words else fail @misworded()
+  @bearing(word)
+}
+
+fn Statement.arc(self, aim: Bearing) -> Arc {
+  [name, "from", from, "to", to, "degrees", "by", word, "dB"] = @words else fail @misworded()
+  goal = @number(word)
+  if goal <= 0.0 { fail @mistake("an arc's goal has to be above 0 dB") }
+  needed = Decibels.from_float(goal, :ceiling) else panic("a goal is at most a billion")
+  arc = Arc { name, from: @bearing(from), to: @bearing(to), goal, needed }
+  if arc.includes(aim) { fail @mistake("`{name}` includes the aim, at {aim} degrees") }
+  arc
+}
+
 pub fn parse(text: Str) -> Description {
   claim if succeeds {
     split_statements(text).count(statement => statement.keyword == :feed) == 1
@@ -274,6 +299,8 @@ pub fn parse(text: Str) -> Description {
   point_names = defined_names(all_of(statements, :point))
   wire_names = defined_names(all_of(statements, :wire))
   wires = all_of(statements, :wire).map(statement => statement.wire(point_names))
+  _ = defined_names(all_of(statements, :reject))  // Nothing refers to an arc by its name.
+  aim = at_most_one(statements, :aim)?.aim() else default_aim
   Description {
     band: exactly_one(statements, :band).band(),
     cable_ohms: at_most_one(statements, :cable)?.cable_ohms() else default_cable_ohms,
@@ -282,5 +309,7 @@ pub fn parse(text: Str) -> Description {
     points: all_of(statements, :point).map(statement => statement.point(dimension_names)),
     feed: exactly_one(statements, :feed).feed(wire_names, wires),
     wires,
+    aim,
+    arcs: all_of(statements, :reject).map(statement => statement.arc(aim)),
   }
 }

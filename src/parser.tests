@@ -25,6 +25,7 @@ test "a description is read, with defaults for what it leaves out" {
   expect described.points[1].position([900.0]) == vectors.vec3(0.0, 450.0, 10.0)
   expect described.wires == [Wire { name: "rod", from: 0, to: 1, diameter: 6.0, segments: none }]
   expect described.feed == Feed { wire: 0, segment: none }
+  expect described.aim == 0 and described.arcs.is_empty()
 }
 
 test "every option is read, and lines may come in any order" {
@@ -78,7 +79,7 @@ test "a number outside its range is refused" {
 
 test "a mistake in a name or in the wording is refused" {
   expect mistake_with("wire", "rod")
-    == "line 6: `rod` isn't one of band, cable, goal, dimension, point, wire, feed"
+    == "line 6: `rod` isn't one of band, cable, goal, dimension, point, wire, feed, aim, reject"
   expect mistake_with("MHz", "kHz") == "line 1: expected `band LOW to HIGH MHz [checks COUNT]`"
   expect mistake_with("point right", "point left") == "line 5: `left` is defined twice"
   expect mistake_with("to right", "to tip") == "line 6: no point is named `tip`"
@@ -108,3 +109,67 @@ test "a line that stops short is refused" {
   expect mistake_in("goal 2\n{dipole}") == "line 1: expected `goal swr RATIO`"
   expect mistake_with("feed rod", "feed") == "line 7: expected `feed WIRE [segment NUMBER]`"
 }
+
+test "arcs are read in their order, and may overlap, pass north or share a wire's name" {
+  described = parse("""
+    reject rod from 300 to 20 degrees by 18 dB
+    {dipole}
+    reject campus from 359 to 0 degrees by 12.5 dB
+    aim 150 degrees
+    """)
+  expect described.aim == 150
+  expect described.arcs == [
+    Arc { name: "rod", from: 300, to: 20, goal: 18.0, needed: 18.0 },
+    Arc { name: "campus", from: 359, to: 0, goal: 12.5, needed: 12.5 },
+  ]
+}
+
+fn needed_for(goal: Str) -> Text {
+  parse("reject a from 9 to 9 degrees by {goal} dB\n{dipole}").arcs[0].needed.text()
+}
+
+// The floats nearest to 0.1 and 8.3 are a little above them.
+test needed_for {
+  "0.1"        => "0.100000"
+  "8.3"        => "8.300000"
+  "18.0000001" => "18.000001"
+  "1e-300"     => "0.000001"
+  "1e9"        => "1000000000.000000"
+}
+
+const paging = "aim 150 degrees\nreject paging from 300 to 20 degrees by 18 dB\n"
+
+test "a mistake in an aim or an arc is refused, with its line" {
+  usage = "expected `reject NAME from BEARING to BEARING degrees by GOAL dB`"
+  (before, after, message) = each(
+    ("150", "360", "line 1: `360` isn't a whole number from 0 to 359"),
+    ("150 degrees", "150", "line 1: expected `aim BEARING degrees`"),
+    ("dB", "dB\naim 150 degrees", "line 3: there can be only one `aim` line"),
+    ("300", "-1", "line 2: `-1` isn't a whole number from 0 to 359"),
+    ("20", "360", "line 2: `360` isn't a whole number from 0 to 359"),
+    ("20", "20.5", "line 2: `20.5` isn't a whole number from 0 to 359"),
+    ("18", "0", "line 2: an arc's goal has to be above 0 dB"),
+    ("18", "-3", "line 2: an arc's goal has to be above 0 dB"),
+    ("18", "nan", "line 2: `nan` isn't a number of at most a billion"),
+    (" dB", "", "line 2: {usage}"),
+    ("dB", "dB more", "line 2: {usage}"),
+    ("dB", "dB\nreject", "line 3: {usage}"),
+    ("paging", "2way", "line 2: `2way` has to be a letter, and then letters, digits or _"),
+    ("dB", "dB\nreject paging from 1 to 2 degrees by 3 dB", "line 3: `paging` is defined twice"),
+  )
+  expect mistake_in(paging.replace(before, after) + dipole) == message
+}
+
+test "an arc is refused just when it includes the aim" {
+  (from, to) = each((300, 20), (20, 300), (90, 90), (0, 359), (181, 180), (182, 180))
+  var walked: List<Int> = [from]
+  while walked.last() != to { walked.push((from + walked.size) % 360) }
+  for aim in 0..360 {
+    text = "reject paging from {from} to {to} degrees by 18 dB\naim {aim} degrees\n{dipole}"
+    refusal = "line 1: `paging` includes the aim, at {aim} degrees"
+    expect mistake_in(text) == if walked.has(aim) { refusal } else { "no mistake" }
+  }
+}
+
+expect mistake_in("reject north from 350 to 10 degrees by 3 dB\n{dipole}")
+  == "line 1: `north` includes the aim, at 0 degrees"
