@@ -2,28 +2,40 @@
 // Design, so its figures are always its own antenna's.
 import ./antenna { Antenna }
 import ./description { Description }
+import ./pattern
+import ./rejection { Rejection }
 import ./sweep { Sweep }
 
 pub type Design {
   pub readonly values: List<F64>,
   pub readonly built: Antenna,
   pub readonly swept: Sweep,
+  pub readonly rejections: List<Rejection>,  // The least in each arc.
 }
   claim @built.has_clear_feed(0.0)
 
-// Only claims call this. To them it's also none if the sweep would panic.
-fn fresh_sweep(built: Antenna, cable_ohms: F64) -> Sweep? {
-  sweep.across_band(built, cable_ohms) catch _ { none }
+fn measure(described: Description, built: Antenna) -> (Sweep, List<Rejection>) {
+  bearings = rejection.bearings_in(described.arcs)
+  unwanted = bearings.map(bearing => pattern.direction(described.aim, bearing))
+  swept = sweep.across_band(built, described.cable_ohms, unwanted)
+  rejections = rejection.of_arcs(described.arcs, bearings, swept.readings)
+  (swept, rejections)
+}
+
+// Only claims call this. To them it's also none if measuring would panic.
+fn fresh_figures(described: Description, built: Antenna) -> (Sweep, List<Rejection>)? {
+  measure(described, built) catch _ { none }
 }
 
 // Whether the antenna is the described one at these dimensions, and the figures are what it gives
-// with the described cable.
+// with the described cable, aim and arcs.
 pub spec fn Design.follows(self, described: Description) -> Bool {
   opaque
   @built.follows(described, @values)
     and @swept.covers(described.band)
-    and fresh_sweep(@built, described.cable_ohms) is some(fresh)
-    and identical(@swept, fresh)
+    and fresh_figures(described, @built) is some((swept, rejections))
+    and identical(@swept, swept)
+    and identical(@rejections, rejections)
 }
 
 pub fn assess(described: Description, values: [F64]) -> Design {
@@ -32,11 +44,11 @@ pub fn assess(described: Description, values: [F64]) -> Design {
   }
 
   built = antenna.lay_out(described, values)
-  swept = sweep.across_band(built, described.cable_ohms)
+  (swept, rejections) = measure(described, built)
 
   // This comes last, so that a model with any other fault is refused for that.
   built.check_feed(described.wires)
-  Design { values, built, swept }
+  Design { values, built, swept, rejections }
 }
 
 pub fn Design.swr(self) -> F64 { @swept.worst_match.swr }

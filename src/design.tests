@@ -288,3 +288,31 @@ test "thin Yagis in fine segments agree with Hallén's equation" {
   expect (found.impedance - expected.impedance).abs() < 0.01 * expected.impedance.abs()
   expect found.forward_gain.is_near(expected.forward_gain, 0.015 * expected.forward_gain)
 }
+
+fn rejections_in(text: Str) -> List<Rejection> { assess(parser.parse(text), []).rejections }
+
+// The second solver only gives the gain forward, so its Yagi is turned around for the gain behind.
+test "a Yagi's rejection from behind agrees with the second solver's" {
+  places = each(three_rods[..], six_rods[..])
+  gains = [1.0, -1.0].map(facing => {
+    rods = places.map(((x, length)) => Rod { x: x * facing, length })
+    Yagi { rods, diameter: 6.0, gap: rods[0].length / 19.0 }.solve(160.0).forward_gain
+  })
+
+  settings = "band 160 to 160 MHz\naim 200 degrees\nreject back from 20 to 20 degrees by 9 dB"
+  told = assess(described_yagi(settings, "diameter 6", places), []).rejections[0]
+  expect (F64(told.level.units) / 1e6).is_near(10.0 * (gains[0] / gains[1]).log10(), 0.3)
+}
+
+test "an upright rod hears every bearing alike, so an arc is told its start and the lowest check" {
+  expect rejections_in("""
+    band 160 to 163 MHz checks 3
+    point low at 123.4, -56.7, -440
+    point high at 123.4, -56.7, 440
+    wire rod from low to high diameter 6
+    feed rod
+    aim 180 degrees
+    reject north from 350 to 10 degrees by 10 dB
+    """)
+    == [Rejection { level: 0.0, bearing: 350, megahertz: 160.0 }]
+}

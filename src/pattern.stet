@@ -3,11 +3,21 @@ import math { pi }
 import vectors { Vec3, vec3 }
 import ./complex { Complex }
 import ./coupling { gauss_2 }
+import ./description { Bearing, Decibels, degrees_clockwise }
 import ./moments { Solution, space_ohms }
 
 pub const forward = vec3(1.0, 0.0, 0.0)
 pub const left = vec3(0.0, 1.0, 0.0)
 pub const up = vec3(0.0, 0.0, 1.0)
+
+// Anything fainter is rounding error in a perfect null.
+pub const faintest_decibels = -99.0
+
+// Returns the level direction that a bearing has, if forward has the bearing `aim`.
+pub fn direction(aim: Bearing, bearing: Bearing) -> Vec3<F64> {
+  angle = F64(degrees_clockwise(aim, bearing)).to_radians()
+  forward * angle.cos() - left * angle.sin()
+}
 
 // Returns the gain toward a unit vector, as a ratio of power to an isotropic antenna's. It's for a
 // wave of the polarization that suits the antenna best, and leaves out the loss to mismatch.
@@ -38,3 +48,10 @@ pub fn around(solution: Solution, side: Vec3<F64>) -> List<F64> {
 }
 
 pub fn decibels(power_ratio: F64) -> F64 { 10.0 * power_ratio.log10() }
+
+// Returns how far a gain is below the forward gain.
+pub fn rejection(forward_gain: F64, other_gain: F64) -> Decibels {
+  ahead = max(decibels(forward_gain), faintest_decibels)
+  aside = max(decibels(other_gain), faintest_decibels)
+  Decibels.units(((ahead - aside) * 1e6).round().to_int() else panic("a gain is finite"))
+}

@@ -87,3 +87,21 @@ test "a thick rod radiates all the power that it's fed, in any segment" {
   solution = solved(rod.replace("feed rod", "feed rod segment {each(1..=3)}"))
   expect mean_gain(solution).is_near(1.0, 0.002)
 }
+
+test "bearings run clockwise from the aim, so 90 more is to the right" {
+  aim = each(0, 150, 359)
+  (more, expected) = each((0, forward), (90, -left), (180, -forward), (270, left))
+  expect (direction(aim, (aim + more) % 360) - expected).length() < 1e-15
+}
+
+// Twice the power is 3.01029996 dB more, and three times is 4.77121255.
+test rejection {
+  2.0, 1.0            => 3.0103
+  1.0, 2.0            => -3.0103
+  3.0, 1.0            => 4.771213
+  7.0, 1.0            => 8.45098
+  1.0, 1.000000000001 => 0.0
+  10.0, 0.0           => 109.0
+  1e-12, 10.0         => -109.0
+  1e-12, 1e-30        => 0.0
+}

@@ -20,12 +20,9 @@ const zero_chars = ascii_set("-0.")
 // Gives every digit. It's a function so that a claim can name the text.
 fn in_full(number: F64) -> Text { "{number}" }
 
-// Anything fainter is rounding error in a perfect null.
-const faintest_decibels = -99.0
-
 fn decibels(power_ratio: F64) -> Text {
   level = pattern.decibels(power_ratio)
-  if level < faintest_decibels { "null" } else { fixed(level, 2) }
+  if level < pattern.faintest_decibels { "null" } else { fixed(level, 2) }
 }
 
 // Rounds up, so that an SWR that just misses the goal isn't printed as if it were the goal.

@@ -1,8 +1,9 @@
 // Checks an antenna across its band, and judges it by the frequency where it does worst.
 import parallel
+import vectors { Vec3 }
 import ./antenna { Antenna }
 import ./complex { Complex }
-import ./description { Band }
+import ./description { Band, Decibels }
 import ./moments { Model, Solution }
 import ./pattern
 
@@ -14,6 +15,7 @@ pub data Reading {
   delivered: F64,
   forward_gain: F64,
   backward_gain: F64,
+  rejections: List<Decibels>,  // One for each unwanted direction.
 } where swr > 0.0 and forward_gain * delivered >= 0.0
 
 // The forward gain that reaches the cable.
@@ -54,32 +56,40 @@ fn delivered_share(impedance: Complex, cable_ohms: F64) -> F64 {
   4.0 * impedance.re * cable_ohms / (impedance + Complex { re: cable_ohms }).abs_squared()
 }
 
-// Whether each figure comes from this solution and this cable.
-spec fn Reading.is_from(self, solution: Solution, cable_ohms: F64) -> Bool {
+// Whether each figure comes from this solution, this cable and these directions.
+spec fn Reading.is_from(self, solution: Solution, cable_ohms: F64, unwanted: [Vec3<F64>]) -> Bool {
   identical(@megahertz, solution.megahertz)
     and identical(@impedance, solution.impedance)
     and identical(@swr, standing_wave_ratio(solution.impedance, cable_ohms))
     and identical(@delivered, delivered_share(solution.impedance, cable_ohms))
     and identical(@forward_gain, pattern.gain(solution, pattern.forward))
     and identical(@backward_gain, pattern.gain(solution, -pattern.forward))
+    and @rejections.size == unwanted.size
+    and every at, toward in unwanted {
+      @rejections[at] == pattern.rejection(@forward_gain, pattern.gain(solution, toward))
+    }
 }
 
-spec fn Reading.is_of(self, model: Model, cable_ohms: F64) -> Bool {
-  model.solve(@megahertz) returns solution and @is_from(solution, cable_ohms)
+spec fn Reading.is_of(self, model: Model, cable_ohms: F64, unwanted: [Vec3<F64>]) -> Bool {
+  model.solve(@megahertz) returns solution and @is_from(solution, cable_ohms, unwanted)
 }
 
-fn take_reading(model: Model, megahertz: F64, cable_ohms: F64) -> Reading {
+fn take_reading(model: Model, megahertz: F64, cable_ohms: F64, unwanted: [Vec3<F64>]) -> Reading {
   claim if succeeds { identical(result.megahertz, megahertz) }
-  claim if succeeds { result.is_of(model, cable_ohms) }
+  claim if succeeds { result.is_of(model, cable_ohms, unwanted) }
 
   solution = model.solve(megahertz)
+  forward_gain = pattern.gain(solution, pattern.forward)
   Reading {
     megahertz,
     impedance: solution.impedance,
     swr: standing_wave_ratio(solution.impedance, cable_ohms),
     delivered: delivered_share(solution.impedance, cable_ohms),
-    forward_gain: pattern.gain(solution, pattern.forward),
+    forward_gain,
     backward_gain: pattern.gain(solution, -pattern.forward),
+    rejections: unwanted.map(
+      toward => pattern.rejection(forward_gain, pattern.gain(solution, toward))
+    ),
   }
 }
 
@@ -103,21 +113,23 @@ pub spec fn Sweep.covers(self, band: Band) -> Bool {
 }
 
 // Whether there's a reading for each frequency to check, and it's what solving this antenna there
-// gives with this cable.
-pub spec fn Sweep.is_of(self, built: Antenna, cable_ohms: F64) -> Bool {
+// gives with this cable and these directions.
+pub spec fn Sweep.is_of(self, built: Antenna, cable_ohms: F64, unwanted: [Vec3<F64>]) -> Bool {
   model = Model.new(built)
   checked = frequencies(built.band)
   @readings.size == checked.size and every at, reading in @readings {
-    identical(reading.megahertz, checked[at]) and reading.is_of(model, cable_ohms)
+    identical(reading.megahertz, checked[at]) and reading.is_of(model, cable_ohms, unwanted)
   }
 }
 
-pub fn across_band(built: Antenna, cable_ohms: F64) -> Sweep {
+pub fn across_band(built: Antenna, cable_ohms: F64, unwanted: [Vec3<F64>]) -> Sweep {
   claim if succeeds { result.covers(built.band) }
-  claim if succeeds { result.is_of(built, cable_ohms) }
+  claim if succeeds { result.is_of(built, cable_ohms, unwanted) }
 
   model = Model.new(built)
-  judge(
-    parallel.map(frequencies(built.band), megahertz => take_reading(model, megahertz, cable_ohms))
-  )
+  readings = parallel.map(frequencies(built.band), megahertz => {
+    take_reading(model, megahertz, cable_ohms, unwanted)
+  })
+
+  judge(readings)
 }

@@ -40,7 +40,7 @@ test "SWR and loss follow from the reflection" (resistance: u8, reactance: i8) {
 
 fn swept(band: Str) -> Sweep {
   described = parser.parse(dipole(480.0, "diameter 2 segments 15").replace(meter_band, band))
-  across_band(antenna.lay_out(described, []), 72.0)
+  across_band(antenna.lay_out(described, []), 72.0, [])
 }
 
 test "the worst match may be at either end of the band, or inside it" {
