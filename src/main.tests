@@ -6,6 +6,7 @@ import ./sweep
 const vee: Str = embed "../test/vee.txt"
 const vee_report: Str = embed "../test/vee.out"
 const quad: Str = embed "../examples/quad.txt"
+const yagi: Str = embed "../examples/yagi.txt"
 
 fn with_tool(scene: fn()) {
   scenarios.run(main, autostart: false, files: [("vee", vee)], scene)
@@ -325,5 +326,112 @@ test "a feed inside another wire is refused, and the next segment out is accepte
     result = run_command("solve next")
     expect result.exit_code == 0
     expect result.stdout.contains("\nFeed: break lead 30.0 mm from m, in segment 2.\n")
+  })
+}
+
+// The lines add just this section to the report, before the mismatch.
+fn expect_section(antenna: Str, lines: Str, section: Str) {
+  write_file("plain", antenna)
+  write_file("arcs", "{antenna}\n{lines}")
+  plain = run_command("solve plain").stdout
+  expect plain.count("\nMISMATCH") == 1
+  expect run_command("solve arcs")
+    == CommandResult { stdout: plain.replace("\nMISMATCH", "\n{section}\n\nMISMATCH") }
+}
+
+test "solve tells each arc's least rejection, and exits with 0 even if one is missed"
+    with scenarios {
+  with_tool(() => {
+    lines = """
+      aim 150 degrees
+      reject paging from 300 to 20 degrees by 18 dB
+      reject campus from 216 to 228 degrees by 12.5 dB
+      """
+    section = """
+      REJECTION, AIMED AT 150 DEGREES
+      paging: 15.2 dB at 330 degrees and 163.000 MHz, which misses the goal of 18.
+      campus: 14.6 dB at 216 degrees and 160.000 MHz, which meets the goal of 12.5.
+      """
+    expect_section(yagi.replace("163 MHz", "163 MHz checks 3"), lines, section)
+  })
+}
+
+test "a reflector on the left keeps out the west, and lets in the east" with scenarios {
+  with_tool(() => {
+    skew = """
+      band 450 to 456 MHz checks 3
+      point f1 at 0, 0, -150
+      point f2 at 0, 0, 150
+      point r1 at -90, 100, -165
+      point r2 at -90, 100, 165
+      wire driven from f1 to f2 diameter 4
+      wire reflector from r1 to r2 diameter 4
+      feed driven
+      """
+    lines = """
+      reject west from 270 to 270 degrees by 6 dB
+      reject east from 83 to 97 degrees by 6 dB
+      """
+    section = """
+      REJECTION, AIMED AT 0 DEGREES
+      west: 10.4 dB at 270 degrees and 456.000 MHz, which meets the goal of 6.
+      east: -0.6 dB at 83 degrees and 450.000 MHz, which misses the goal of 6.
+      """
+    expect_section(skew, lines, section)
+  })
+}
+
+test "a dipole's null counts as -99 dBi, and its back as no rejection" with scenarios {
+  with_tool(() => {
+    dipole = """
+      band 160 to 163 MHz checks 3
+      cable 75 ohms
+      point left at 0, 440, 0
+      point right at 0, -440, 0
+      wire rod from left to right diameter 6
+      feed rod
+      """
+    lines = """
+      reject end from 30 to 30 degrees by 30 dB
+      reject rod from 30 to 210 degrees by 0.5 dB
+      aim 300 degrees
+      """
+    section = """
+      REJECTION, AIMED AT 300 DEGREES
+      end: 101.1 dB at 30 degrees and 160.000 MHz, which meets the goal of 30.
+      rod: 0.0 dB at 120 degrees and 160.000 MHz, which misses the goal of 0.5.
+      """
+    expect_section(dipole, lines, section)
+  })
+}
+
+test "an aim with no arc changes nothing" with scenarios {
+  with_tool(() => {
+    write_file("aimed", "{vee}aim 150 degrees")
+    command = each("solve", "trim")
+    expect run_command("{command} aimed") == run_command("{command} vee")
+  })
+}
+
+const upright = """
+  band 160 to 163 MHz checks 3
+  cable 75 ohms
+  dimension span 950 from 800 to 1000
+  point low at 0, 0, -span/2
+  point high at 0, 0, span/2
+  wire rod from low to high diameter 6
+  feed rod
+
+  """
+
+test "an arc that includes the aim, or a bearing of 360, gets no figures" with scenarios {
+  with_tool(() => {
+    command = each("solve", "trim")
+    write_file("ahead", "{upright}reject paging from 300 to 20 degrees by 18 dB\naim 20 degrees")
+    expect run_command("{command} ahead")
+      == failure(1, "ahead: line 8: `paging` includes the aim, at 20 degrees")
+    write_file("past", "{upright}aim 90 degrees\nreject paging from 300 to 360 degrees by 18 dB")
+    expect run_command("{command} past")
+      == failure(1, "past: line 9: `360` isn't a whole number from 0 to 359")
   })
 }

@@ -4,6 +4,8 @@ import ./sweep { Reading }
 
 pub data Rejection { level: Decibels, bearing: Bearing, megahertz: F64 }
 
+pub fn Rejection.meets(self, arc: Arc) -> Bool { @level >= arc.needed }
+
 // Lists each bearing once, so that overlapping arcs take no more time or memory than a full circle.
 pub fn bearings_in(arcs: [Arc]) -> List<Bearing> {
   var bearings = List<Bearing>()

@@ -2,11 +2,12 @@
 import unicode
 import ./antenna { Antenna }
 import ./complex { Complex }
-import ./description { Description, Position }
+import ./description { Arc, Decibels, Description, Position }
 import ./design { Design }
 import ./moments { Solution }
 import ./pattern
 import ./polar
+import ./rejection { Rejection }
 import ./sweep { Sweep }
 
 // Never gives "-0.0".
@@ -30,6 +31,11 @@ fn swr(ratio: F64) -> Text {
   nearest = ratio.round_to(2)
   fixed(if nearest < ratio { nearest + 0.01 } else { nearest }, 2)
 }
+
+type Tenths = Decimal(1)
+
+// Rounds down, so that a rejection that just misses its goal isn't printed as if it were the goal.
+fn in_tenths(level: Decibels) -> Text { Tenths.units(level.units.floor_div(100_000)).text() }
 
 fn ohms(impedance: Complex) -> Text {
   sign = if impedance.im < 0.0 { "-" } else { "+" }
@@ -215,6 +221,17 @@ fn patterns(solution: Solution) -> Text {
     """
 }
 
+fn arc_line(arc: Arc, least: Rejection) -> Text {
+  where_least = "{least.bearing} degrees and {fixed(least.megahertz, 3)} MHz"
+  judged = "{if least.meets(arc) { "meets" } else { "misses" }} the goal of {in_full(arc.goal)}"
+  "{arc.name}: {in_tenths(least.level)} dB at {where_least}, which {judged}.\n"
+}
+
+fn arc_rejections(described: Description, rejections: [Rejection]) -> Text {
+  lines = List.filled_by(rejections.size, at => arc_line(described.arcs[at], rejections[at]))
+  "REJECTION, AIMED AT {described.aim} DEGREES\n{lines.join("")}"
+}
+
 pub fn trimming(described: Description, before: Design, after: Design) -> Text {
   var rows: List<List<Text>> = [["", "Before", "After"]]
   for at, dimension in described.dimensions {
@@ -242,6 +259,7 @@ pub fn on_design(described: Description, shown: Design, lists_currents: Bool) ->
   var sections: List<Text> = [cutting_list(described, shown.built)]
   if lists_currents { sections.push(currents(described, shown.built, mid_band)) }
   sections.push(patterns(mid_band))
+  if not described.arcs.is_empty() { sections.push(arc_rejections(described, shown.rejections)) }
   sections.push(mismatch(described, shown.swept))
   sections.join("\n")
 }
@@ -251,6 +269,24 @@ expect up_to(3, 440.0) == "440.0" and up_to(3, 84.65) == "84.65" and up_to(3, -0
 expect swr(1.503) == "1.51" and swr(1.499) == "1.50" and swr(1.1) == "1.10"
 expect ohms(Complex { re: 50.0, im: -3.26 }) == "50.0 - j3.3"
 expect decibels(100.0) == "20.00" and decibels(0.0) == "null"
+
+test in_tenths {
+  17.999999 => "17.9"
+  18.0      => "18.0"
+  0.3       => "0.3"
+  0.0       => "0.0"
+  -0.000001 => "-0.1"
+  -0.6      => "-0.6"
+}
+
+test "an arc meets a goal that it just reaches, and misses it by a millionth less" {
+  arc = Arc { name: "campus", from: 216, to: 228, goal: 12.55, needed: 12.55 }
+  least = Rejection { level: 12.55, bearing: 220, megahertz: 161.5 }
+  told = "campus: 12.5 dB at 220 degrees and 161.500 MHz, which"
+  expect arc_line(arc, least) == "{told} meets the goal of 12.55.\n"
+  expect arc_line(arc, Rejection { ..least, level: 12.549999 })
+    == "{told} misses the goal of 12.55.\n"
+}
 
 test "each side of a pattern has its own column" {
   horizontal = List.filled_by(360, degrees => if degrees < 180 { 10.0 } else { 100.0 })
