@@ -2,7 +2,7 @@
 // may jump, or be infinite where a point is ruled out. The same costs always give the same search.
 import random
 
-// The search ends when the cost has gone this many generations without falling by this share.
+// The search ends when neither part of the cost has fallen by this share for this many generations.
 const patience = 40
 const least_progress = 0.001
 
@@ -11,13 +11,20 @@ const crossover = 0.9
 
 pub data Range { start: F64, low: F64, high: F64 }
 
-type Member { point: List<F64>, cost: F64 }
+// The lower `shortfall` is cheaper, whatever the `amount`, which only decides between equal ones.
+pub data Cost { shortfall: F64 = 0.0, amount: F64 }
+
+pub const ruled_out = Cost { shortfall: F64.infinity(), amount: F64.infinity() }
+
+fn Cost.key(self) -> (F64, F64) { (@shortfall, @amount) }
+
+type Member { point: List<F64>, cost: Cost }
 
 pub type Search {
   ranges: List<Range>,
   rng: random.Rng,
   members: List<Member> = [],  // Cheapest first.
-  cost_to_beat: F64 = F64.infinity(),
+  cost_to_beat: Cost = ruled_out,
   stalled_for: Int = 0,
 }
 
@@ -69,23 +76,28 @@ pub fn Search.propose(edit self) -> List<List<F64>> {
   List.filled_by(@members.size, member => @trial(member))
 }
 
-pub fn Search.learn(edit self, points: [List<F64>], costs: [F64]) {
+pub fn Search.learn(edit self, points: [List<F64>], costs: [Cost]) {
   require points.size == costs.size
 
   for at, point in points {
     trial = Member { point, cost: costs[at] }
     if at == @members.size {
       @members.push(trial)
-    } else if trial.cost <= @members[at].cost {
+    } else if trial.cost.key() <= @members[at].cost.key() {
       @members[at] = trial
     }
   }
 
-  @members.sort_by(member => member.cost)
+  @members.sort_by(member => member.cost.key())
   least = @members[0].cost
   @stalled_for += 1
-  if least < @cost_to_beat {
-    @cost_to_beat = least - least.abs() * least_progress
+  if least.shortfall < @cost_to_beat.shortfall or least.amount < @cost_to_beat.amount {
+    @cost_to_beat = Cost {
+      // The step stops growing at 1, or a goal that's far out of reach would end the search early.
+      shortfall: least.shortfall - min(least.shortfall, 1.0) * least_progress,
+      amount: least.amount - least.amount.abs() * least_progress,
+    }
+
     @stalled_for = 0
   }
 }

@@ -3,7 +3,7 @@
 import parallel
 import ./description { Description, Dimension }
 import ./design { Design }
-import ./search { Range, Search }
+import ./search { Cost, Range, Search }
 
 pub data NothingToTrim {}
 
@@ -111,7 +111,9 @@ pub fn improve(described: Description, start: Design) -> Design {
     proposals = seeker.propose()
     outcomes = parallel.map(proposals, proposal => try_proposal(described, ranges, proposal))
     keep_best(edit best, outcomes, goal)
-    costs = outcomes.map(outcome => outcome.map(tried => cost(tried, goal)) else F64.infinity())
+    costs = outcomes.map(
+      outcome => outcome.map(tried => Cost { amount: cost(tried, goal) }) else search.ruled_out
+    )
     seeker.learn(proposals, costs)
   }
 
