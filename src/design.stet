@@ -1,7 +1,7 @@
 // One choice of dimensions, with the antenna that they give and how it does. Only `assess` makes a
 // Design, so its figures are always its own antenna's.
 import ./antenna { Antenna }
-import ./description { Description }
+import ./description { Decibels, Description }
 import ./pattern
 import ./rejection { Rejection }
 import ./sweep { Sweep }
@@ -11,6 +11,7 @@ pub type Design {
   pub readonly built: Antenna,
   pub readonly swept: Sweep,
   pub readonly rejections: List<Rejection>,  // The least in each arc.
+  pub readonly shortfall: Decibels,
 }
   claim @built.has_clear_feed(0.0)
 
@@ -36,6 +37,7 @@ pub spec fn Design.follows(self, described: Description) -> Bool {
     and fresh_figures(described, @built) is some((swept, rejections))
     and identical(@swept, swept)
     and identical(@rejections, rejections)
+    and @shortfall == rejection.shortfall(described.arcs, rejections)
 }
 
 pub fn assess(described: Description, values: [F64]) -> Design {
@@ -48,7 +50,8 @@ pub fn assess(described: Description, values: [F64]) -> Design {
 
   // This comes last, so that a model with any other fault is refused for that.
   built.check_feed(described.wires)
-  Design { values, built, swept, rejections }
+  shortfall = rejection.shortfall(described.arcs, rejections)
+  Design { values, built, swept, rejections, shortfall }
 }
 
 pub fn Design.swr(self) -> F64 { @swept.worst_match.swr }

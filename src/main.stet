@@ -15,7 +15,7 @@ data Options {
 
 type Command =
   | solve(file: cli.File)  // report on the antenna as it's described
-  | trim(file: cli.File)   // adjust its dimensions for match and gain, and report on the result
+  | trim(file: cli.File)   // adjust it for match, rejection and gain, and report on the result
 
 Options is cli.Cli { command as "COMMAND" }
 

@@ -37,3 +37,10 @@ pub fn of_arcs(arcs: [Arc], bearings: [Bearing], readings: [Reading]) -> List<Re
   by_bearing = least_by_bearing(bearings, readings)
   arcs.map(arc => least_in(arc, by_bearing))
 }
+
+// Returns the most by which any arc misses its goal, or 0 if none does.
+pub fn shortfall(arcs: [Arc], rejections: [Rejection]) -> Decibels {
+  var most: Decibels = 0.0
+  for at, arc in arcs { most = max(most, arc.needed - rejections[at].level) }
+  most
+}

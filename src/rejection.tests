@@ -57,3 +57,25 @@ test "only the bearings in an arc are worked out, and each just once" {
   expect bearings_in([north, Arc { ..north, from: 1, to: 2 }]) == [0, 1, 2, 358, 359]
   expect bearings_in([]).is_empty()
 }
+
+test "the shortfall is the worst arc's alone, and rejection beyond a goal earns nothing" {
+  (first, second, expected) =
+    each((7.0, 18.0, 3.0), (9.0, 15.5, 4.5), (50.0, 19.0, 1.0), (11.0, 25.0, 0.0))
+  arcs = [10, 20].map(goal => Arc {
+    name: "arc",
+    from: 9,
+    to: 9,
+    goal: F64(goal),
+    needed: exact(F64(goal)),
+  })
+
+  levels =
+    [first, second].map(level => Rejection { level: exact(level), bearing: 9, megahertz: 160.0 })
+  expect shortfall(arcs, levels) == exact(expected)
+}
+
+fn exact(level: F64) -> Decibels {
+  Decibels.from_float(level, :half_up) else panic("it's small")
+}
+
+expect shortfall([], []) == 0.0

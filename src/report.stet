@@ -246,6 +246,11 @@ pub fn trimming(described: Description, before: Design, after: Design) -> Text {
 
   rows.push(["Worst SWR", swr(before.swr()), swr(after.swr())])
   rows.push(["Least forward gain (dBi)", decibels(before.net_gain()), decibels(after.net_gain())])
+  for at, arc in described.arcs {
+    (was, now) = (before.rejections[at].level, after.rejections[at].level)
+    rows.push(["Rejection of {arc.name} (dB)", in_tenths(was), in_tenths(now)])
+  }
+
   "TRIMMING\n{unicode.format_table(rows, [:left, :right, :right])}"
 }
 

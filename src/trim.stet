@@ -13,10 +13,24 @@ NothingToTrim is Shown {
   }
 }
 
-// The match comes first. Every design that meets the goal costs at most 0, and less with more gain,
-// and every other costs its SWR.
-fn cost(candidate: Design, swr_goal: F64) -> F64 {
-  if candidate.meets(swr_goal) { -candidate.net_gain() } else { candidate.swr() }
+// The match comes first, rejection second and gain last.
+fn outranks(candidate: Design, other: Design, swr_goal: F64) -> Bool {
+  if not (candidate.meets(swr_goal) and other.meets(swr_goal)) {
+    candidate.swr() < other.swr()
+  } else if candidate.shortfall != other.shortfall {
+    candidate.shortfall < other.shortfall
+  } else {
+    candidate.net_gain() > other.net_gain()
+  }
+}
+
+// Steers the search by the same order.
+fn cost(candidate: Design, swr_goal: F64) -> Cost {
+  if candidate.meets(swr_goal) {
+    Cost { shortfall: F64(candidate.shortfall.units) / 1e6, amount: -candidate.net_gain() }
+  } else {
+    Cost { shortfall: F64.infinity(), amount: candidate.swr() }
+  }
 }
 
 // A dimension that moves no wire is left as it is.
@@ -50,11 +64,14 @@ spec fn lie_within(ranges: [Range], dimensions: [Dimension]) -> Bool {
   }
 }
 
-// A design that met the goal still does, with no less gain, and any other is matched no worse.
+// A design that met the SWR goal still does, with no more shortfall, and only gives up gain for
+// less shortfall. Any other is matched no worse.
 pub spec fn is_no_worse(after: Design, before: Design, swr_goal: F64) -> Bool {
   if before.swept.worst_match.swr <= swr_goal {
     after.swept.worst_match.swr <= swr_goal
-      and after.swept.weakest.net_gain() >= before.swept.weakest.net_gain()
+      and after.shortfall <= before.shortfall
+      and (after.shortfall < before.shortfall
+        or after.swept.weakest.net_gain() >= before.swept.weakest.net_gain())
   } else {
     after.swept.worst_match.swr <= before.swept.worst_match.swr
   }
@@ -82,7 +99,7 @@ fn keep_best(edit best: Design, outcomes: [Design?], swr_goal: F64) {
 
   for outcome in outcomes {
     candidate = outcome else continue
-    if cost(candidate, swr_goal) < cost(best, swr_goal) { best = candidate }
+    if outranks(candidate, best, swr_goal) { best = candidate }
   }
 }
 
@@ -111,9 +128,7 @@ pub fn improve(described: Description, start: Design) -> Design {
     proposals = seeker.propose()
     outcomes = parallel.map(proposals, proposal => try_proposal(described, ranges, proposal))
     keep_best(edit best, outcomes, goal)
-    costs = outcomes.map(
-      outcome => outcome.map(tried => Cost { amount: cost(tried, goal) }) else search.ruled_out
-    )
+    costs = outcomes.map(outcome => outcome.map(tried => cost(tried, goal)) else search.ruled_out)
     seeker.learn(proposals, costs)
   }
 

@@ -126,3 +126,51 @@ test "a design that's better than any in whole tenths is left as it was describe
   expect finer.swr() < in_tenths.swr()
   expect trimmed(text.replace("520", "{finer.values[0]}")).values == finer.values
 }
+
+// The order in NOTES.md, as a key that's least for the best design.
+fn rank(candidate: Design, described: Description) -> (Bool, F64, F64) {
+  if candidate.swr() > described.swr_goal { return (true, candidate.swr(), 0.0) }
+  var shortfall = 0.0
+  for at, arc in described.arcs {
+    shortfall = max(shortfall, arc.goal - F64(candidate.rejections[at].level.units) / 1e6)
+  }
+
+  (false, shortfall, -candidate.net_gain())
+}
+
+fn with_reflector(range: Str) -> Text {
+  dipole("460", coarse) + """
+    dimension back {range}
+    point a at -150, -back/2, 0
+    point b at -150, back/2, 0
+    wire reflector from a to b {coarse}
+
+    """
+}
+
+test "with arcs too, it finds the length that trying every one finds" {
+  (swr_goal, behind, aside, is_matched, is_kept_out) = each(
+    (3.0, 1.0, 1.0, true, true),   // The most gain meets every goal.
+    (3.0, 10.0, 1.0, true, true),  // Gain gives way to rejection.
+    (3.0, 30.0, 1.0, true, false),
+    (3.0, 14.0, 12.0, true, false),  // The two arcs pull against each other.
+    (1.6, 30.0, 1.0, true, false),   // Rejection gives way to the match.
+    (1.0, 10.0, 1.0, false, false),
+  )
+  text = with_reflector("560 from 470 to 570") + """
+    goal swr {swr_goal}
+    reject behind from 175 to 185 degrees by {behind} dB
+    reject aside from 50 to 50 degrees by {aside} dB
+    """
+  described = parser.parse(text)
+  all = List.filled_by(1001, tenths => design.assess(described, [460.0, F64(4700 + tenths) / 10.0]))
+  best = trimmed(text)
+  expect best.values == all.min_by(candidate => rank(candidate, described))?.values
+  expect best.meets(swr_goal) == is_matched and (best.shortfall == 0.0) == is_kept_out
+}
+
+test "an arc that every design misses alike leaves the choice to gain" {
+  text = dipole("520 from 400 to 600", coarse)
+  best = trimmed(text + "reject back from 180 to 180 degrees by 10.1 dB")
+  expect best.shortfall == 10.1 and best.values == trimmed(text).values
+}
