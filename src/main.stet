@@ -27,7 +27,8 @@ table Exit    | code: u8 {
   goal_missed | 4
 }
 
-fn run(options: Options, text: Str) -> (Text, Exit) {
+// Returns the output, and a message if a trimmed design misses a goal.
+fn run(options: Options, text: Str) -> (Text, Text?) {
   // The report is on the description that was read, with every dimension in its range.
   claim before report.on_design(described, shown, _) {
     identical(described, parser.parse(text))
@@ -43,24 +44,24 @@ fn run(options: Options, text: Str) -> (Text, Exit) {
     }
   }
 
-  // That report ends the output, and a trim misses the goal just when one of its frequencies does.
+  // That report ends the output, and a trim misses a goal just when a frequency or an arc does.
   claim if succeeds {
     any report.on_design(described, shown, _) returned printed {
       is_met = shown.swept.readings.all(reading => reading.swr <= described.swr_goal)
-      exit: Exit = if is_met or options.command is :solve(_) { :done } else { :goal_missed }
-      result.0.ends_with(printed) and result.1 == exit
+        and every at, arc in described.arcs { shown.rejections[at].level >= arc.needed }
+      result.0.ends_with(printed) and (result.1 is none) == (is_met or options.command is :solve(_))
     }
   }
 
   described = parser.parse(text)
   start = design.assess(described, described.values())
   match options.command {
-    :solve(_) => (report.on_design(described, start, options.currents), :done)
+    :solve(_) => (report.on_design(described, start, options.currents), none)
     :trim(_) => {
       best = trim.improve(described, start)
       changes = report.trimming(described, start, best)
       output = "{changes}\n{report.on_design(described, best, options.currents)}"
-      (output, if best.meets(described.swr_goal) { :done } else { :goal_missed })
+      (output, report.missed_goals(described, best))
     }
   }
 }
@@ -77,7 +78,7 @@ fn main() -> u8 {
     if io.with_stdout failed _ {
       result == 3
     } else {
-      io.printed() == ran.0.bytes and result == if ran.1 is :goal_missed { 4 } else { 0 }
+      io.printed() == ran.0.bytes and result == if ran.1 is none { 0 } else { 4 }
     }
   }
 
@@ -86,11 +87,7 @@ fn main() -> u8 {
   options = cli.read<Options>("antenna") catch e { return cli.report(e) }
   :solve(file) | :trim(file) = options.command
   text = io.read_text(file.path()) catch e { return stop(:unreadable, "{e}") }
-  (output, exit) = run(options, text) catch e { return stop(:refused, "{file.text()}: {e}") }
+  (output, missed) = run(options, text) catch e { return stop(:refused, "{file.text()}: {e}") }
   io.with_stdout(add => add(output)) catch e { return stop(:output_lost, "output was lost: {e}") }
-  if exit is :goal_missed {
-    return stop(exit, "no design was found that meets the SWR goal")
-  }
-
-  exit.code
+  if missed is some(message) { stop(:goal_missed, message) } else { Exit.done.code }
 }

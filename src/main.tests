@@ -170,9 +170,10 @@ fn odd_antenna(seed: u8) -> Text {
 const micron = 0.001
 
 // Describes the antenna that someone would build from just this report's cutting list, for the same
-// band, cable and goal as the original. The list's lengths have to agree with its positions.
+// band, cable, goal and arcs as the original. The list's lengths have to agree with its positions.
 fn as_built(original: Str, printed: Str) -> Text {
-  kept = original.lines().filter(line => line.words().first() is some("band" | "cable" | "goal"))
+  kept = original.lines()
+    .filter(line => line.words().first() is some("band" | "cable" | "goal" | "aim" | "reject"))
   lines = printed.lines()
   heading = lines.find("CUTTING LIST (mm)") else panic("a report has a cutting list")
   var text = kept.join("\n") + "\n", points = Set<Text>()
@@ -433,5 +434,71 @@ test "an arc that includes the aim, or a bearing of 360, gets no figures" with s
     write_file("past", "{upright}aim 90 degrees\nreject paging from 300 to 360 degrees by 18 dB")
     expect run_command("{command} past")
       == failure(1, "past: line 9: `360` isn't a whole number from 0 to 359")
+  })
+}
+
+const too_little = "antenna: the best design that was found has too little rejection of"
+
+test "trim exits with 4 if an arc is missed, and still finds the most gain" with scenarios {
+  with_tool(() => {
+    write_file("rod", "{upright}aim 180 degrees\nreject north from 350 to 10 degrees by 10 dB")
+    result = run_command("trim rod")
+    expect result.exit_code == 4 and result.stderr == "{too_little} north\n"
+    expect result.stdout.starts_with("""
+      TRIMMING
+                                Before  After
+      span (mm)                    950  877.1
+      Worst SWR                   2.53   1.16
+      Least forward gain (dBi)    1.32   2.12
+      Rejection of north (dB)      0.0    0.0
+
+      CUTTING LIST
+      """)
+    expect result.stdout.contains(
+      "\nnorth: 0.0 dB at 350 degrees and 160.000 MHz, which misses the goal of 10.\n"
+    )
+  })
+}
+
+test "trim names just the arcs that are missed, unless the match is missed too" with scenarios {
+  with_tool(() => {
+    (swr_goal, arc_goal, exit_code, message) = each(
+      (1.5, 1, 0, ""),
+      (1.5, 20, 4, "{too_little} right, left\n"),
+      (1.0, 1, 4, "antenna: no design was found that meets the SWR goal\n"),
+      (1.0, 20, 4, "antenna: no design was found that meets the SWR goal\n"),
+    )
+    level =
+      upright.replace("0, 0, -span/2", "0, -span/2, 0").replace("0, 0, span/2", "0, span/2, 0")
+    write_file(
+      "rod",
+      level + """
+        goal swr {swr_goal}
+        reject right from 45 to 135 degrees by {arc_goal} dB
+        reject tip from 90 to 90 degrees by 50 dB
+        reject left from 225 to 315 degrees by {arc_goal} dB
+        """,
+    )
+    result = run_command("trim rod")
+    expect result.exit_code == u8(exit_code) and result.stderr == message
+  })
+}
+
+test "an antenna that's built from the cutting list has the rejection that was told"
+    with scenarios {
+  with_tool(() => {
+    seed = u8(each(0..3))
+    text = """
+      {odd_antenna(seed)}
+      goal swr 3
+      aim 40 degrees
+      reject far from 190 to 250 degrees by 4 dB
+      reject near from 300 to 5 degrees by 0.5 dB
+      """
+    write_file("odd", text)
+    printed = run_command("trim odd").stdout
+    write_file("built", as_built(text, printed))
+    rebuilt = run_command("solve built").stdout
+    expect rebuilt.contains("\nREJECTION, AIMED AT 40") and printed.ends_with(rebuilt)
   })
 }

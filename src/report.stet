@@ -254,6 +254,18 @@ pub fn trimming(described: Description, before: Design, after: Design) -> Text {
   "TRIMMING\n{unicode.format_table(rows, [:left, :right, :right])}"
 }
 
+// Says what a trimmed design misses, if anything. A missed match comes first, and is told alone.
+pub fn missed_goals(described: Description, best: Design) -> Text? {
+  if not best.meets(described.swr_goal) { return "no design was found that meets the SWR goal" }
+  var names = List<Text>()
+  for at, arc in described.arcs {
+    if not best.rejections[at].meets(arc) { names.push(arc.name) }
+  }
+
+  if names.is_empty() { return none }
+  "the best design that was found has too little rejection of {names.join(", ")}"
+}
+
 // All the sections that are about one design.
 pub fn on_design(described: Description, shown: Design, lists_currents: Bool) -> Text {
   proved require shown.follows(described)

@@ -1,0 +1,32 @@
+#!/bin/sh
+# Runs the built program, $PROGRAM, to trim the example Yagi for the half circle behind it.
+set -eu
+examples=$(dirname "$0")/../examples
+
+# Takes the arc's goal, and the exit code to expect.
+trim_for() {
+  sed 's/^band .*/& checks 3/' "$examples/yagi.txt" > yagi.txt
+  echo "reject rear from 90 to 270 degrees by $1 dB" >> yagi.txt
+  code=0
+  "$PROGRAM" trim yagi.txt > report 2> errors || code=$?
+  test "$code" = "$2" || { echo "expected $2, but got $code: $(cat report errors)"; exit 1; }
+  grep -q '^Worst SWR: .* meets the goal of 1.5' report
+}
+
+# Takes a row of the TRIMMING table, its figure before, and the least that it may be after.
+expect_row() {
+  grep -F "$1" report | awk -v before="$2" -v least="$3" '
+    $(NF - 1) == before && $NF >= least { found = 1 }
+    END { exit !found }' || { echo "expected $1 from $2 to $3 or more: $(cat report)"; exit 1; }
+}
+
+trim_for 20 0
+expect_row 'Rejection of rear (dB)' 15.2 20
+expect_row 'Least forward gain (dBi)' 7.47 7.7
+
+# A goal that's out of reach gets as much as can be had, however far out it is.
+for goal in 40 1000000000; do
+  trim_for "$goal" 4
+  expect_row 'Rejection of rear (dB)' 15.2 24.5
+  grep -q 'rejection of rear$' errors
+done
