@@ -61,7 +61,14 @@ pub fn Band.middle(self) -> F64 { (@low + @high) / 2.0 }
 
 pub fn degrees_clockwise(from: Bearing, to: Bearing) -> Int { (to - from).floor_mod(360) }
 
+// Whether a bearing is in the arc, which may pass north.
+pub spec fn Arc.spans(self, bearing: Int) -> Bool {
+  if @from <= @to { @from <= bearing <= @to } else { bearing >= @from or bearing <= @to }
+}
+
 pub fn Arc.includes(self, bearing: Bearing) -> Bool {
+  claim result == @spans(bearing)
+
   degrees_clockwise(@from, bearing) <= degrees_clockwise(@from, @to)
 }
 

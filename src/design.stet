@@ -1,10 +1,11 @@
 // One choice of dimensions, with the antenna that they give and how it does. Only `assess` makes a
 // Design, so its figures are always its own antenna's.
 import ./antenna { Antenna }
-import ./description { Decibels, Description }
+import ./description { Arc, Bearing, Decibels, Description }
+import ./moments { Model }
 import ./pattern
 import ./rejection { Rejection }
-import ./sweep { Sweep }
+import ./sweep { Reading, Sweep }
 
 pub type Design {
   pub readonly values: List<F64>,
@@ -15,11 +16,85 @@ pub type Design {
 }
   claim @built.has_clear_feed(0.0)
 
-fn measure(described: Description, built: Antenna) -> (Sweep, List<Rejection>) {
-  bearings = rejection.bearings_in(described.arcs)
+// Whether the antenna gives at least this much rejection at every whole degree of the arc, at every
+// frequency to check.
+spec fn keeps_out(built: Antenna, aim: Bearing, arc: Arc, level: Decibels) -> Bool {
+  every megahertz in sweep.frequencies(built.band) {
+    every bearing: Bearing {
+      if arc.spans(bearing) {
+        sweep.fresh_rejection(Model.new(built), megahertz, pattern.direction(aim, bearing))
+            is some(fresh)
+          and fresh >= level
+      }
+    }
+  }
+}
+
+// Whether the antenna has just this rejection, at its bearing and at a frequency to check.
+spec fn gives(built: Antenna, aim: Bearing, told: Rejection) -> Bool {
+  sweep.frequencies(built.band).any(checked => identical(checked, told.megahertz))
+    and sweep.fresh_rejection(
+      Model.new(built),
+      told.megahertz,
+      pattern.direction(aim, told.bearing),
+    ) == told.level
+}
+
+// Whether each arc has the least rejection that the antenna gives in it, and a place that has it.
+spec fn are_least(rejections: [Rejection], described: Description, built: Antenna) -> Bool {
+  rejections.size == described.arcs.size and every at, arc in described.arcs {
+    keeps_out(built, described.aim, arc, rejections[at].level)
+      and arc.spans(rejections[at].bearing)
+      and gives(built, described.aim, rejections[at])
+  }
+}
+
+// Whether each reading has the antenna's rejection toward each of these bearings.
+spec fn are_read(readings: [Reading], built: Antenna, aim: Bearing, bearings: [Bearing]) -> Bool {
+  checked = sweep.frequencies(built.band)
+  readings.size == checked.size and every check, reading in readings {
+    identical(reading.megahertz, checked[check])
+      and reading.rejections.size == bearings.size
+      and every at, bearing in bearings {
+        sweep.fresh_rejection(Model.new(built), checked[check], pattern.direction(aim, bearing))
+          == reading.rejections[at]
+      }
+  }
+}
+
+fn sweep_toward(bearings: [Bearing], described: Description, built: Antenna) -> Sweep {
+  claim if succeeds { result.covers(built.band) }
+  claim if succeeds { are_read(result.readings, built, described.aim, bearings) }
+
   unwanted = bearings.map(bearing => pattern.direction(described.aim, bearing))
-  swept = sweep.across_band(built, described.cable_ohms, unwanted)
+  sweep.across_band(built, described.cable_ohms, unwanted)
+}
+
+fn measure(described: Description, built: Antenna) -> (Sweep, List<Rejection>) {
+  claim if succeeds {
+    result.0.covers(built.band) and are_least(result.1, described, built)
+  }
+
+  bearings = rejection.bearings_in(described.arcs)
+  swept = sweep_toward(bearings, described, built)
   rejections = rejection.of_arcs(described.arcs, bearings, swept.readings)
+  prove every at, arc in described.arcs {
+    every reading in swept.readings {
+      every bearing: Bearing {
+        if arc.spans(bearing) {
+          bearings.find(bearing) is some(index)
+            and bearings[index] == bearing
+            and reading.rejections[index] >= rejections[at].level
+        }
+      }
+    }
+  }
+
+  prove every at, arc in described.arcs {
+    keeps_out(built, described.aim, arc, rejections[at].level)
+  }
+
+  prove every told in rejections { gives(built, described.aim, told) }
   (swept, rejections)
 }
 
@@ -37,6 +112,7 @@ pub spec fn Design.follows(self, described: Description) -> Bool {
     and fresh_figures(described, @built) is some((swept, rejections))
     and identical(@swept, swept)
     and identical(@rejections, rejections)
+    and @rejections.size == described.arcs.size
     and @shortfall == rejection.shortfall(described.arcs, rejections)
 }
 

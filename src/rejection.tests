@@ -34,7 +34,7 @@ test "an arc is told the first least rejection that a walk along it finds, going
   })
 
   walked = arcs.map(arc => {
-    var least = Rejection { level: 999.0, bearing: 0, megahertz: 0.0 }
+    var least = Rejection { level: 999.0, bearing: 0, megahertz: 1.0 }
     for check, circle in circles {
       for step in 0..360 {
         bearing = (arc.from + step) % 360

@@ -222,6 +222,12 @@ fn patterns(solution: Solution) -> Text {
 }
 
 fn arc_line(arc: Arc, least: Rejection) -> Text {
+  // The goal is said to be met just when the least rejection is enough.
+  spec word = if least.level >= arc.needed { "meets" } else { "misses" }
+  claim result
+    == "{arc.name}: {in_tenths(least.level)} dB at {least.bearing} degrees "
+      + "and {fixed(least.megahertz, 3)} MHz, which {word} the goal of {in_full(arc.goal)}.\n"
+
   where_least = "{least.bearing} degrees and {fixed(least.megahertz, 3)} MHz"
   judged = "{if least.meets(arc) { "meets" } else { "misses" }} the goal of {in_full(arc.goal)}"
   "{arc.name}: {in_tenths(least.level)} dB at {where_least}, which {judged}.\n"
@@ -256,6 +262,11 @@ pub fn trimming(described: Description, before: Design, after: Design) -> Text {
 
 // Says what a trimmed design misses, if anything. A missed match comes first, and is told alone.
 pub fn missed_goals(described: Description, best: Design) -> Text? {
+  proved require best.rejections.size == described.arcs.size
+  claim (result is none)
+    == (best.meets(described.swr_goal)
+      and every at, arc in described.arcs { best.rejections[at].level >= arc.needed })
+
   if not best.meets(described.swr_goal) { return "no design was found that meets the SWR goal" }
   var names = List<Text>()
   for at, arc in described.arcs {

@@ -56,22 +56,29 @@ fn delivered_share(impedance: Complex, cable_ohms: F64) -> F64 {
   4.0 * impedance.re * cable_ohms / (impedance + Complex { re: cable_ohms }).abs_squared()
 }
 
-// Whether each figure comes from this solution, this cable and these directions.
-spec fn Reading.is_from(self, solution: Solution, cable_ohms: F64, unwanted: [Vec3<F64>]) -> Bool {
+// Whether each figure comes from this solution and this cable.
+spec fn Reading.is_from(self, solution: Solution, cable_ohms: F64) -> Bool {
   identical(@megahertz, solution.megahertz)
     and identical(@impedance, solution.impedance)
     and identical(@swr, standing_wave_ratio(solution.impedance, cable_ohms))
     and identical(@delivered, delivered_share(solution.impedance, cable_ohms))
     and identical(@forward_gain, pattern.gain(solution, pattern.forward))
     and identical(@backward_gain, pattern.gain(solution, -pattern.forward))
-    and @rejections.size == unwanted.size
-    and every at, toward in unwanted {
-      @rejections[at] == pattern.rejection(@forward_gain, pattern.gain(solution, toward))
-    }
+}
+
+// Only claims call this. To them it's also none if solving would panic.
+pub fn fresh_rejection(model: Model, megahertz: F64, toward: Vec3<F64>) -> Decibels? {
+  solution = model.solve(megahertz) catch _ { return none }
+  pattern.rejection(pattern.gain(solution, pattern.forward), pattern.gain(solution, toward))
 }
 
 spec fn Reading.is_of(self, model: Model, cable_ohms: F64, unwanted: [Vec3<F64>]) -> Bool {
-  model.solve(@megahertz) returns solution and @is_from(solution, cable_ohms, unwanted)
+  model.solve(@megahertz) returns solution
+    and @is_from(solution, cable_ohms)
+    and @rejections.size == unwanted.size
+    and every at, toward in unwanted {
+      fresh_rejection(model, @megahertz, toward) == @rejections[at]
+    }
 }
 
 fn take_reading(model: Model, megahertz: F64, cable_ohms: F64, unwanted: [Vec3<F64>]) -> Reading {
