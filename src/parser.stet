@@ -257,7 +257,17 @@ fn Statement.aim(self) -> Bearing {
   @bearing(word)
 }
 
+// Whether the arc has the name and the bearings that the statement gives it.
+spec fn Statement.describes_arc(self, arc: Arc) -> Bool {
+  @words.size == 9
+    and arc.name == @words[0]
+    and parsed_int(@words[2]) == arc.from
+    and parsed_int(@words[4]) == arc.to
+}
+
 fn Statement.arc(self, aim: Bearing) -> Arc {
+  claim if succeeds { @describes_arc(result) and not result.spans(aim) }
+
   [name, "from", from, "to", to, "degrees", "by", word, "dB"] = @words else fail @misworded()
   goal = @number(word)
   if goal <= 0.0 { fail @mistake("an arc's goal has to be above 0 dB") }
@@ -291,6 +301,14 @@ pub fn parse(text: Str) -> Description {
   claim if succeeds {
     every at, point in result.points {
       every earlier in 0..at { result.points[earlier].name != point.name }
+    }
+  }
+
+  // Each `reject` line gives an arc, in order, and none includes the aim.
+  claim if succeeds {
+    arc_lines = all_of(split_statements(text), :reject)
+    result.arcs.size == arc_lines.size and every at, arc in result.arcs {
+      arc_lines[at].describes_arc(arc) and not arc.spans(result.aim)
     }
   }
 

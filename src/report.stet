@@ -234,8 +234,19 @@ fn arc_line(arc: Arc, least: Rejection) -> Text {
 }
 
 fn arc_rejections(described: Description, rejections: [Rejection]) -> Text {
-  lines = List.filled_by(rejections.size, at => arc_line(described.arcs[at], rejections[at]))
-  "REJECTION, AIMED AT {described.aim} DEGREES\n{lines.join("")}"
+  proved require rejections.size == described.arcs.size
+  claim every at, arc in described.arcs { result.contains(arc_line(arc, rejections[at])) }
+
+  var lines = ""
+  for at, arc in described.arcs {
+    invariant every done in 0..at {
+      lines.contains(arc_line(described.arcs[done], rejections[done]))
+    }
+
+    lines += arc_line(arc, rejections[at])
+  }
+
+  "REJECTION, AIMED AT {described.aim} DEGREES\n{lines}"
 }
 
 pub fn trimming(described: Description, before: Design, after: Design) -> Text {
@@ -282,6 +293,11 @@ pub fn on_design(described: Description, shown: Design, lists_currents: Bool) ->
   proved require shown.follows(described)
   claim if succeeds { result.starts_with(cutting_list(described, shown.built)) }
   claim if succeeds { result.ends_with(mismatch(described, shown.swept)) }
+  claim if succeeds and not described.arcs.is_empty() {
+    result.ends_with(
+      arc_rejections(described, shown.rejections) + "\n" + mismatch(described, shown.swept)
+    )
+  }
 
   mid_band = moments.Model.new(shown.built).solve(described.band.middle())
   var sections: List<Text> = [cutting_list(described, shown.built)]
