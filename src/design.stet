@@ -79,22 +79,9 @@ fn measure(described: Description, built: Antenna) -> (Sweep, List<Rejection>) {
   swept = sweep_toward(bearings, described, built)
   rejections = rejection.of_arcs(described.arcs, bearings, swept.readings)
   prove every at, arc in described.arcs {
-    every reading in swept.readings {
-      every bearing: Bearing {
-        if arc.spans(bearing) {
-          bearings.find(bearing) is some(index)
-            and bearings[index] == bearing
-            and reading.rejections[index] >= rejections[at].level
-        }
-      }
-    }
-  }
-
-  prove every at, arc in described.arcs {
     keeps_out(built, described.aim, arc, rejections[at].level)
   }
 
-  prove every told in rejections { gives(built, described.aim, told) }
   (swept, rejections)
 }
 

@@ -238,13 +238,7 @@ fn arc_rejections(described: Description, rejections: [Rejection]) -> Text {
   claim every at, arc in described.arcs { result.contains(arc_line(arc, rejections[at])) }
 
   var lines = ""
-  for at, arc in described.arcs {
-    invariant every done in 0..at {
-      lines.contains(arc_line(described.arcs[done], rejections[done]))
-    }
-
-    lines += arc_line(arc, rejections[at])
-  }
+  for at, arc in described.arcs { lines += arc_line(arc, rejections[at]) }
 
   "REJECTION, AIMED AT {described.aim} DEGREES\n{lines}"
 }
