@@ -10,12 +10,13 @@ and the mismatch at each frequency checked.
     tmp/antenna trim examples/yagi.txt               # the best design in the given ranges
     tmp/antenna trim examples/quad.txt
 
-Trimming first brings the worst SWR down to your goal, and then seeks the most forward gain that
-keeps it there. On four cores, that takes about 4 seconds for a Yagi of three elements, 30 for six,
-and 3 minutes for ten. Solving 3,000 segments at nine frequencies takes 70 seconds and 560 MB.
+Trimming first brings the worst SWR down to your goal, then keeps out any directions that you name,
+and then seeks the most forward gain that's left. On four cores, that takes about 4 seconds for a
+Yagi of three elements, 30 for six, and 3 minutes for ten. Solving 3,000 segments at nine
+frequencies takes 70 seconds and 560 MB.
 
 It exits with 1 if the model is refused, 2 for a wrong command or an unreadable file, 3 if output
-was lost, 4 if `trim` printed its best design but that misses the goal, 102 if memory ran out, and
+was lost, 4 if `trim` printed its best design but that misses any goal, 102 if memory ran out, and
 141 if it was printing to a pipe that closed.
 
 ## Describing an antenna
@@ -40,6 +41,8 @@ Lengths are in millimeters. Forward is +x, left is +y and up is +z. Lines may co
 | `point NAME at X, Y, Z` | Each is a sum of numbers and multiples of dimensions, as in `gap + 0.7 * arm - 5`. |
 | `wire NAME from POINT to POINT diameter LENGTH [segments COUNT]` | Wires that name the same point are joined. For a T, end three wires at one point. |
 | `feed WIRE [segment NUMBER]` | Exactly one. It's the wire's middle segment, or if the wire gives its `segments`, the one counted from its first point. |
+| `aim BEARING degrees` | At most one. It's forward's bearing on the map, or 0 if it's left out. |
+| `reject NAME from BEARING to BEARING degrees by GOAL dB` | Any number. Each is an arc of directions to keep out, with a goal above 0. |
 
 A model is refused if a segment is longer than a tenth of the band's shortest wavelength, or shorter
 than twice its diameter, if wires touch anywhere but at a joint, or if the middle of the feed
@@ -52,8 +55,38 @@ The figures are for rods that end as **open, thin-walled tubes, cut square** to 
 A solid rod, or a tube with a metal cap, acts a little longer. Ends count as rounded only in the
 checks for touching and for room at the feed.
 
+## Keeping signals out
+
+Say that the example Yagi points at 150 degrees, with a paging transmitter behind it. Add these
+lines to examples/yagi.txt:
+
+    aim 150 degrees
+    reject paging from 300 to 20 degrees by 18 dB
+
+Both commands then print a line for each arc, after the patterns. This is from `solve`:
+
+    REJECTION, AIMED AT 150 DEGREES
+    paging: 15.2 dB at 330 degrees and 163.000 MHz, which misses the goal of 18.
+
+`trim` meets that goal, with 7.93 dBi of forward gain where it would have found 8.72.
+
+Bearings are whole numbers from 0 to 359, clockwise as seen from above, so 90 more than the aim is
+to the right (-y). The aim turns nothing in the cutting list or the patterns. An arc is level, and
+runs clockwise from its first bearing to its second, both included. Arcs may pass north or overlap,
+but one that includes the aim is refused.
+
+Rejection is the forward gain less the gain toward a bearing, with neither counted below -99 dBi. An
+arc's is the least at any whole degree in it and any frequency checked, rounded down for print.
+
+Among designs that meet the SWR goal, trimming takes the one whose worst arc misses its goal by
+least, and then the one with the most gain. Rejection beyond a goal earns nothing, and a goal that's
+out of reach gets all that can be had, whatever that costs in gain.
+
 ## How far to trust the figures
 
+- **Surroundings can fill in a deep null.** A mast, the cable, the ground or a building can reflect
+  the unwanted signal in from a direction that the antenna hears well. The figures are for free
+  space, so expect less rejection than you're told, above all where you're told a great deal.
 - **A Yagi's worst SWR is usually within 3% of a second solver's.** That was measured on 80 designs
   that `trim` found, of three to six rods, 3 to 12 mm thick, from 88 to 460 MHz, with gaps of at
   least 0.08 wavelengths between rods. Half were within 0.6%, 78 within 3%, and all within 6%.
@@ -96,13 +129,21 @@ runs that finish: they don't rule out a crash, or that a good model is refused.
 - **The match.** The `Worst SWR` line gives the highest SWR of the frequencies checked, and says
   that the goal is met just when it's met at all of them. The `Least forward gain` line gives the
   lowest gain. Both ends of the band are among those frequencies.
+- **Rejection.** Each `reject` line gives an arc with its name and bearings, and no accepted arc
+  includes the aim. Each arc has a line in the report, with the least rejection that the antenna in
+  the cutting list gives at any whole degree of it and any frequency checked, and a bearing and a
+  frequency that have it. The line says that the goal is met just when that's at least the goal.
+  Reading the aim and the goal, turning a bearing into a direction, and the formula for rejection
+  are only tested.
 - **Whose figures they are.** The reading at each frequency comes from solving the antenna that the
   cutting list is made from, with your cable.
 - **Trimming.** `solve` reports on your own dimensions, and `trim` on some within your ranges. A
-  design that met the goal still meets it, with no less gain, and any other is matched no worse.
+  design that met the SWR goal still meets it, with no more shortfall, which is the most that any
+  arc misses its goal by. It only loses gain if that shortfall is less. Any other design is matched
+  no worse.
 - **The command.** Once it has read the file, a refused model prints no figures, and exits with 1.
   For any other, it exits with 3 if printing fails. Otherwise that report ends what's printed, and
-  the exit code is 4 if a trimmed design misses the goal, or else 0.
+  the exit code is 4 if a trimmed design misses the SWR goal or any arc's, or else 0.
 
 ## What's only tested
 
@@ -115,6 +156,9 @@ runs that finish: they don't rule out a crash, or that a good model is refused.
   Random tangles of wire have to radiate the power that they're fed.
 - Splitting the description into lines and words, reading its lengths, band, cable and goal, and
   working out where each point is. The proofs start from those.
+- Which bearing and frequency an arc is told among equals, which is compared with a plain walk along
+  it, and which arcs `trim` names as missed. Rejection from behind is compared with the second
+  solver's for two Yagis.
 - That good models are accepted, and that frequencies are evenly spaced inside the band.
 - How far apart two wires are, and whether one folds onto another. Both are compared with points
   sampled along the wires.

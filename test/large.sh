@@ -23,3 +23,8 @@ describe_wire 880 100000 > fine.txt
 "$PROGRAM" solve fine.txt > report
 test "$(grep -c '^16[0-3]\.' report)" = 100000
 grep -qF 'Worst SWR: 1.52 at 160.000 MHz' report
+
+# Many arcs, each of which covers all but the aim.
+seq 2000 | sed 's/.*/reject arc& from 1 to 359 degrees by 3 dB/' >> fine.txt
+"$PROGRAM" solve fine.txt > report
+test "$(grep -c '^arc[0-9]*: 0.0 dB at 180 degrees and 160.000 MHz, which misses' report)" = 2000

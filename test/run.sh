@@ -15,6 +15,15 @@ expect_text solved 'which misses the goal of 1.5.'
 "$PROGRAM" trim "$examples/yagi.txt" > trimmed
 expect_text trimmed 'Least forward gain (dBi)    7.47   8.72'
 
+# README's example of a signal to keep out.
+cp "$examples/yagi.txt" paging.txt
+printf 'aim 150 degrees\nreject paging from 300 to 20 degrees by 18 dB\n' >> paging.txt
+"$PROGRAM" solve paging.txt > solved
+expect_text solved 'paging: 15.2 dB at 330 degrees and 163.000 MHz, which misses the goal of 18.'
+"$PROGRAM" trim paging.txt > trimmed
+expect_text trimmed 'Least forward gain (dBi)    7.47   7.93'
+expect_text trimmed 'Rejection of paging (dB)    15.2   18.0'
+
 "$PROGRAM" trim "$examples/quad.txt" > trimmed
 expect_text trimmed 'Least forward gain, after the loss: 7.83 dBi'
 expect_text trimmed 'Join at f3: driven_left, driven_top.'
