@@ -85,9 +85,16 @@ fn measure(described: Description, built: Antenna) -> (Sweep, List<Rejection>) {
   (swept, rejections)
 }
 
-// Only claims call this. To them it's also none if measuring would panic.
-fn fresh_figures(described: Description, built: Antenna) -> (Sweep, List<Rejection>)? {
-  measure(described, built) catch _ { none }
+// Only claims call this. To them it's also none if the sweep would panic.
+fn fresh_sweep(described: Description, built: Antenna) -> Sweep? {
+  bearings = rejection.bearings_in(described.arcs)
+  unwanted = bearings.map(bearing => pattern.direction(described.aim, bearing))
+  sweep.across_band(built, described.cable_ohms, unwanted) catch _ { none }
+}
+
+// Only claims call this too. What it returns is pinned down by `measure`'s own claim.
+fn fresh_rejections(described: Description, built: Antenna) -> List<Rejection>? {
+  (measure(described, built).1) catch _ { none }
 }
 
 // Whether the antenna is the described one at these dimensions, and the figures are what it gives
@@ -96,8 +103,9 @@ pub spec fn Design.follows(self, described: Description) -> Bool {
   opaque
   @built.follows(described, @values)
     and @swept.covers(described.band)
-    and fresh_figures(described, @built) is some((swept, rejections))
-    and identical(@swept, swept)
+    and fresh_sweep(described, @built) is some(fresh)
+    and identical(@swept, fresh)
+    and fresh_rejections(described, @built) is some(rejections)
     and identical(@rejections, rejections)
     and @rejections.size == described.arcs.size
     and @shortfall == rejection.shortfall(described.arcs, rejections)
