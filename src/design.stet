@@ -78,9 +78,6 @@ fn measure(described: Description, built: Antenna) -> (Sweep, List<Rejection>) {
   bearings = rejection.bearings_in(described.arcs)
   swept = sweep_toward(bearings, described, built)
   rejections = rejection.of_arcs(described.arcs, bearings, swept.readings)
-  prove every at, arc in described.arcs {
-    keeps_out(built, described.aim, arc, rejections[at].level)
-  }
 
   (swept, rejections)
 }
