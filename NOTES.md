@@ -1,7 +1,11 @@
 # Notes
 
 ## Open questions
-None.
+- Should an arc's own frequency be accepted however far above the band it is? For now rule 3 comes
+  first, and a model whose segments are too long there is refused. With the usual counts, that's
+  from about four times the top of the band, and giving the wires more `segments` mends it. They
+  aren't divided more finely for you, since that would either change the band's figures, or judge
+  the arc by other segments and another feed gap than the cutting list's.
 
 ## Rules that must always hold
 1. My cable feeds exactly one segment, and it's the one that I named.
@@ -16,16 +20,20 @@ None.
 7. The place where I'm told to break the fed wire is never inside another wire, whether I described
    the design or the trimmer found it.
 8. I'm told that an arc meets its goal only if the antenna in the cutting list meets it at every
-   whole degree of the arc, at every frequency checked.
+   whole degree of the arc: at its own frequency if it has one, or else at every frequency checked.
 
 ## Other rules
 - Designs rank by match, then rejection, then gain. One that misses the SWR goal is judged by its
   SWR alone, and loses to any that meets it. Of those that meet it, the least shortfall wins, which
   is the most dB by which any arc misses its goal, or 0. With equal shortfalls, even above 0, the
   most forward gain wins.
-- Rejection is the forward gain less the gain toward a bearing, at one frequency, to the nearest
-  millionth of a dB. Both gains are taken before the loss to mismatch, and neither counts as below
-  -99 dBi.
+- Rejection is the forward gain less the gain toward a bearing, to the nearest millionth of a dB,
+  and neither counts as below -99 dBi. For an arc with no frequency of its own, both gains are at
+  one frequency, and before the loss to mismatch.
+- For an arc with its own frequency, even one in the band, both gains are after the loss: the band's
+  least forward gain, unrounded, and the gain toward the bearing at that frequency.
+- An arc's own frequency adds no row to the mismatch table, and has no say in a design's worst SWR,
+  its least forward gain or any other arc's rejection.
 - An arc is told its least rejection, rounded down to a tenth. Among equals, it's told the lowest
   frequency, and then the first bearing along the arc.
 - An arc's goal that's finer than a millionth of a dB is printed as given, and counts as the next
@@ -36,8 +44,8 @@ None.
   missed, in the description's order.
 - Trimming makes one search, which may end at a poor design if the ranges are very wide and the goal
   is tight.
-- A segment may be at most a tenth of the wavelength at the top of the band, and must be at least
-  twice its diameter.
+- A segment may be at most a tenth of the wavelength, at the top of the band and at each arc's own
+  frequency, and must be at least twice its diameter.
 - The antenna is in free space, with no mast or boom unless they're described as wires, and its
   metal has no resistance.
 - Wires that run close together are accepted until they touch, and trimming may move them there.
@@ -55,8 +63,9 @@ None.
 - A printed SWR is rounded up, to two places, and a frequency to the nearest kHz.
 - The cutting list gives lengths to 0.001 mm and positions to 0.000001 mm, without the zeros that
   would end them after the first place.
-- A wire with no `segments` gets 40 for each wavelength and at least 3, or fewer if it's too thick
-  for that. The fed wire gets an odd count. These counts follow the wire's length as it's trimmed.
+- A wire with no `segments` gets 40 for each wavelength at the top of the band and at least 3, or
+  fewer if it's too thick for that. The fed wire gets an odd count. These counts follow the wire's
+  length as it's trimmed.
 - A segment that's exactly at one of its two limits may be refused, as rounding falls.
 - In a formula, a sign comes before a whole term, and a divisor ends it. So `2 * -arm`, `5 + -3` and
   `arm / 2 * 3` are refused.
