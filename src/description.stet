@@ -29,9 +29,18 @@ pub type Bearing = Int where 0 <= it <= 359
 // Rejection is taken to a millionth of a dB, so that rounding errors don't break ties.
 pub type Decibels = Decimal(6)
 
+pub type Megahertz = F64 where it > 0.0
+
 // Level directions to keep out, clockwise from `from` to `to`, with both included. `goal` is as it
 // was given, and `needed` is the least rejection that meets it.
-pub data Arc { name: Text, from: Bearing, to: Bearing, goal: F64, needed: Decibels }
+pub data Arc {
+  name: Text,
+  from: Bearing,
+  to: Bearing,
+  goal: F64,
+  needed: Decibels,
+  megahertz: Megahertz? = none,  // The unwanted station's own. With none, it's judged in the band.
+}
 
 pub data Description {
   band: Band,

@@ -1,6 +1,7 @@
 // Reads a description, which has one statement on each line, in any order.
 import ./description {
-  Arc, Band, Bearing, Count, Decibels, Description, Dimension, Feed, Point, Wire, max_count,
+  Arc, Band, Bearing, Count, Decibels, Description, Dimension, Feed, Megahertz, Point, Wire,
+  max_count,
 }
 import ./formula
 
@@ -19,7 +20,7 @@ table Keyword | usage: Str {
   wire        | "wire NAME from POINT to POINT diameter LENGTH [segments COUNT]"
   feed        | "feed WIRE [segment NUMBER]"
   aim         | "aim BEARING degrees"
-  reject      | "reject NAME from BEARING to BEARING degrees by GOAL dB"
+  reject      | "reject NAME from BEARING to BEARING degrees by GOAL dB [at FREQUENCY MHz]"
 }
 
 // `line` is none if the mistake is a statement that's missing.
@@ -257,22 +258,36 @@ fn Statement.aim(self) -> Bearing {
   @bearing(word)
 }
 
-// Whether the arc has the name and the bearings that the statement gives it.
+// Reads the words that may end an arc, such as `at 152.6 MHz`.
+fn Statement.optional_frequency(self, words: [Text]) -> Megahertz? {
+  if words.is_empty() { return none }
+  ["at", word, "MHz"] = words else fail @misworded()
+  megahertz = @number(word)
+  if megahertz <= 0.0 { fail @mistake("an arc's frequency has to be above 0 MHz") }
+  megahertz
+}
+
+// Whether the arc has the name, the bearings and any frequency that the statement gives it.
 spec fn Statement.describes_arc(self, arc: Arc) -> Bool {
-  @words.size == 9
+  @words.size >= 9
     and arc.name == @words[0]
     and parsed_int(@words[2]) == arc.from
     and parsed_int(@words[4]) == arc.to
+    and match arc.megahertz {
+      none => @words.size == 9
+      some(megahertz) => @words.size == 12 and formula.parse_number(@words[10]) == megahertz
+    }
 }
 
 fn Statement.arc(self, aim: Bearing) -> Arc {
   claim if succeeds { @describes_arc(result) and not result.spans(aim) }
 
-  [name, "from", from, "to", to, "degrees", "by", word, "dB"] = @words else fail @misworded()
+  [name, "from", from, "to", to, "degrees", "by", word, "dB", ..] = @words else fail @misworded()
+  megahertz = @optional_frequency(@words[9..])
   goal = @number(word)
   if goal <= 0.0 { fail @mistake("an arc's goal has to be above 0 dB") }
   needed = Decibels.from_float(goal, :ceiling) else panic("a goal is at most a billion")
-  arc = Arc { name, from: @bearing(from), to: @bearing(to), goal, needed }
+  arc = Arc { name, from: @bearing(from), to: @bearing(to), goal, needed, megahertz }
   if arc.includes(aim) { fail @mistake("`{name}` includes the aim, at {aim} degrees") }
   arc
 }

@@ -124,6 +124,12 @@ test "arcs are read in their order, and may overlap, pass north or share a wire'
   ]
 }
 
+test "an arc may end with its own frequency, written as the band's are" {
+  (word, megahertz) = each(("152.6", 152.6), ("161", 161.0), ("4.5e2", 450.0))
+  expect parse("reject paging from 30 to 40 degrees by 18 dB at {word} MHz\n{dipole}").arcs
+    == [Arc { name: "paging", from: 30, to: 40, goal: 18.0, needed: 18.0, megahertz }]
+}
+
 fn needed_for(goal: Str) -> Text {
   parse("reject a from 9 to 9 degrees by {goal} dB\n{dipole}").arcs[0].needed.text()
 }
@@ -140,7 +146,7 @@ test needed_for {
 const paging = "aim 150 degrees\nreject paging from 300 to 20 degrees by 18 dB\n"
 
 test "a mistake in an aim or an arc is refused, with its line" {
-  usage = "expected `reject NAME from BEARING to BEARING degrees by GOAL dB`"
+  usage = "expected `reject NAME from BEARING to BEARING degrees by GOAL dB [at FREQUENCY MHz]`"
   (before, after, message) = each(
     ("150", "360", "line 1: `360` isn't a whole number from 0 to 359"),
     ("150 degrees", "150", "line 1: expected `aim BEARING degrees`"),
@@ -153,6 +159,15 @@ test "a mistake in an aim or an arc is refused, with its line" {
     ("18", "nan", "line 2: `nan` isn't a number of at most a billion"),
     (" dB", "", "line 2: {usage}"),
     ("dB", "dB more", "line 2: {usage}"),
+    ("dB", "dB at 0 MHz", "line 2: an arc's frequency has to be above 0 MHz"),
+    ("dB", "dB at -0 MHz", "line 2: an arc's frequency has to be above 0 MHz"),
+    ("dB", "dB at -152.6 MHz", "line 2: an arc's frequency has to be above 0 MHz"),
+    ("dB", "dB at nan MHz", "line 2: `nan` isn't a number of at most a billion"),
+    ("dB", "dB at 2e9 MHz", "line 2: `2e9` isn't a number of at most a billion"),
+    ("dB", "dB at 152.6", "line 2: {usage}"),
+    ("dB", "dB at 152.6 kHz", "line 2: {usage}"),
+    ("dB", "dB on 152.6 MHz", "line 2: {usage}"),
+    ("dB", "dB at 152.6 MHz more", "line 2: {usage}"),
     ("dB", "dB\nreject", "line 3: {usage}"),
     ("paging", "2way", "line 2: `2way` has to be a letter, and then letters, digits or _"),
     ("dB", "dB\nreject paging from 1 to 2 degrees by 3 dB", "line 3: `paging` is defined twice"),
@@ -173,3 +188,6 @@ test "an arc is refused just when it includes the aim" {
 
 expect mistake_in("reject north from 350 to 10 degrees by 3 dB\n{dipole}")
   == "line 1: `north` includes the aim, at 0 degrees"
+
+expect mistake_in("{dipole}\nreject paging from 350 to 10 degrees by 10 dB at 152.6 MHz")
+  == "line 8: `paging` includes the aim, at 0 degrees"
