@@ -3,7 +3,7 @@
 part proofs/antenna
 
 import ./clearance { Tube }
-import ./description { Band, Count, Description, Feed, Position, Wire, max_count }
+import ./description { Band, Count, Description, Feed, Megahertz, Position, Wire, max_count }
 import ./formula { max_number }
 
 // The speed of light, in meters times MHz.
@@ -25,9 +25,12 @@ pub data Rod { length: F64, diameter: F64, segments: List<Segment> }
 
 pub type Antenna {
   pub readonly band: Band,
-  pub readonly rods: List<Rod>,  // One for each wire, in the description's order.
+  pub readonly top_megahertz: Megahertz,  // The highest that it may be solved at.
+  pub readonly rods: List<Rod>,           // One for each wire, in the description's order.
 }
-  claim every rod in @rods { rod.keeps_limits(@band) }
+  claim every rod in @rods {
+    rod.keeps_limits(@band) and rod.is_fine_enough(@top_megahertz)
+  }
   claim every rod in @rods { rod.is_evenly_divided() and rod.is_within_reach() }
   claim @rods.sum(rod => rod.feeds()) == 1
 
@@ -39,6 +42,12 @@ spec fn is_allowed(length: F64, diameter: F64, band: Band) -> Bool {
 
 spec fn Rod.keeps_limits(self, band: Band) -> Bool {
   1 <= @segments.size <= max_count and is_allowed(@length / F64(@segments.size), @diameter, band)
+}
+
+// Whether the segments are at most a tenth of the wavelength at this frequency.
+spec fn Rod.is_fine_enough(self, megahertz: F64) -> Bool {
+  1 <= @segments.size <= max_count
+    and @length / F64(@segments.size) <= 299.792458 / megahertz * 1000.0 / 10.0
 }
 
 // Whether the segments are what the limits take them for: as thick as the rod, and each ending an
@@ -109,6 +118,7 @@ spec fn Rod.is_fed_as(self, index: Size, feed: Feed) -> Bool {
 
 pub type Fault =
   | too_long(length: F64, limit: F64)
+  | too_long_for_arc(length: F64, limit: F64, megahertz: F64)
   | too_short(length: F64, limit: F64)
   | too_many_segments
   | too_far
@@ -124,6 +134,7 @@ Refusal is Shown {
   fn text(self) -> Text {
     reason = match @fault {
       :too_long(length, limit) => "its segments of {length.to_fixed(3)} mm are too long: a tenth of the shortest wavelength is {limit.to_fixed(3)} mm"
+      :too_long_for_arc(length, limit, megahertz) => "its segments of {length.to_fixed(3)} mm are too long for the arc at {megahertz} MHz: a tenth of that wavelength is {limit.to_fixed(3)} mm"
       :too_short(length, limit) => "its segments of {length.to_fixed(3)} mm are too short: twice its diameter is {limit.to_fixed(3)} mm"
       :too_many_segments => "it takes the model past {max_count} segments"
       :too_far => "it has a coordinate of more than a billion mm"
@@ -284,12 +295,29 @@ fn check_clearance(wires: [Wire], rods: [Rod], positions: [Position]) {
   }
 }
 
+// An arc's frequency may be above the band. It has no say in how the wires are divided, or it would
+// change the band's figures, so the segments that the band was given have to do there too.
+fn check_fine_enough(wires: [Wire], rods: [Rod], top: Megahertz) {
+  proved require rods.size == wires.size
+  proved require every rod in rods { 1 <= rod.segments.size <= max_count }
+  claim succeeds == every rod in rods { rod.is_fine_enough(top) }
+
+  longest = wavelength(top) / 10.0
+  for at, rod in rods {
+    length = rod.length / F64(rod.segments.size)
+    if not (length <= longest) {
+      fail Refusal { wire: wires[at].name, fault: :too_long_for_arc(length, longest, top) }
+    }
+  }
+}
+
 pub spec fn Antenna.is_fed_as(self, feed: Feed) -> Bool {
   feed.wire < @rods.size and every index, rod in @rods { rod.is_fed_as(index, feed) }
 }
 
 pub spec fn Antenna.follows(self, described: Description, values: [F64]) -> Bool {
   identical(@band, described.band)
+    and identical(@top_megahertz, described.top_megahertz())
     and @rods.size == described.wires.size
     and @is_fed_as(described.feed)
     and every index, rod in @rods {
@@ -315,7 +343,9 @@ pub fn lay_out(described: Description, values: [F64]) -> Antenna {
   }
 
   check_clearance(described.wires, rods, positions)
-  Antenna { band: described.band, rods }
+  top_megahertz = described.top_megahertz()
+  check_fine_enough(described.wires, rods, top_megahertz)
+  Antenna { band: described.band, top_megahertz, rods }
 }
 
 // Whether a point is more than `margin` outside the rod, whose ends count as rounded.

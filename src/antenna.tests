@@ -40,6 +40,31 @@ test "segments may be a tenth of the shortest wavelength, and no more" {
   ) fails Refusal { fault: :too_long(_, _), .. }
 }
 
+// Two arcs, the second of which is at this frequency.
+fn arcs_up_to(megahertz: Str) -> Text {
+  """
+    reject low from 90 to 270 degrees by 3 dB at 100 MHz
+    reject high from 90 to 270 degrees by 3 dB at {megahertz} MHz
+    """
+}
+
+test "segments may be a tenth of the wavelength at an arc's frequency, and no more" {
+  pair =
+    dipole(250.0, "diameter 2 segments 7") + element("other", 200.0, 250.0, "diameter 2 segments 5")
+  expect refusal_of(pair + arcs_up_to("599.584916")) == "accepted"
+  expect refusal_of(pair + arcs_up_to("600"))
+    == "wire other: its segments of 50.000 mm are too long for the arc at 600 MHz: a tenth of that wavelength is 49.965 mm"
+}
+
+test "an arc's frequency has no say in how a wire is divided" {
+  rod = dipole(490.0, "diameter 2")
+  expect laid_out(rod + arcs_up_to(each("1", "300", "1200"))).rods == laid_out(rod).rods
+  expect laid_out(rod + arcs_up_to(each("1300", "1e9"))) fails Refusal {
+    fault: :too_long_for_arc(_, _, _),
+    ..,
+  }
+}
+
 test "segments may be twice their diameter, and no less" {
   expect refusal_of(dipole(500.0, "diameter 10 segments 25")) == "accepted"
   expect refusal_of(dipole(499.9, "diameter 10 segments 25"))

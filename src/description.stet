@@ -66,6 +66,22 @@ pub fn Description.positions(self, values: [F64]) -> List<Position> {
   @points.map(point => point.position(values))
 }
 
+// Returns the highest frequency that the antenna is solved at.
+pub fn Description.top_megahertz(self) -> Megahertz {
+  claim result >= @band.high and every arc in @arcs {
+    if arc.megahertz is some(own) { result >= own }
+  }
+
+  claim result == @band.high or any arc in @arcs { arc.megahertz == result }
+
+  var top: Megahertz = @band.high
+  for arc in @arcs {
+    if arc.megahertz is some(own) and own > top { top = own }
+  }
+
+  top
+}
+
 pub fn Band.middle(self) -> F64 { (@low + @high) / 2.0 }
 
 pub fn degrees_clockwise(from: Bearing, to: Bearing) -> Int { (to - from).floor_mod(360) }

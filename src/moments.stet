@@ -126,7 +126,7 @@ pub fn Model.new(built: Antenna) -> Model {
     }
   }
 
-  Model { top_megahertz: built.band.high, segments, feed, triangles, halves, tips, corrections }
+  Model { top_megahertz: built.top_megahertz, segments, feed, triangles, halves, tips, corrections }
 }
 
 // Current curves along a wire as a sine of the wavelength does, and more sharply at a free end.
@@ -211,7 +211,7 @@ fn Model.current(self, segment: Size, heights: [Complex], k: F64) -> Current {
 }
 
 pub fn Model.solve(self, megahertz: F64) -> Solution {
-  // The segments' lengths were only checked up to the top of the band.
+  // The segments' lengths were only checked up to this frequency.
   require 0.0 < megahertz <= @top_megahertz
   claim if succeeds { identical(result.megahertz, megahertz) }
   claim if succeeds {

@@ -44,6 +44,11 @@ test "it stops where segments would get too short or too long" {
   expect trimmed(dipole("250 from 200 to 600", "diameter 2 segments 3")).values == [294.8]
 }
 
+test "it stops where segments would get too long for an arc's frequency" {
+  arc = "reject paging from 180 to 180 degrees by 1 dB at 470 MHz"
+  expect trimmed(dipole("420 from 400 to 600", coarse) + "goal swr 1\n{arc}").values == [446.4]
+}
+
 test "a dimension that's fixed, or that moves no wire, is left alone" {
   spares =
     "dimension fixed 12.34\ndimension spare 50.05 from 0 to 90\npoint unused at spare, 0, 0\n"
