@@ -210,7 +210,9 @@ fn Model.current(self, segment: Size, heights: [Complex], k: F64) -> Current {
   }
 }
 
-pub fn Model.solve(self, megahertz: F64) -> Solution {
+// Finds the currents, however little they radiate. So the impedance's real part may be mostly
+// error.
+pub fn Model.drive(self, megahertz: F64) -> Solution {
   // The segments' lengths were only checked up to this frequency.
   require 0.0 < megahertz <= @top_megahertz
   claim if succeeds { identical(result.megahertz, megahertz) }
@@ -231,9 +233,18 @@ pub fn Model.solve(self, megahertz: F64) -> Solution {
   heights = @impedances(k).solve(@voltages(k)) else fail NoSolution { megahertz }
   currents = List.filled_by(@segments.size, segment => @current(segment, heights, k))
   impedance = Complex { re: 1.0 } / currents[@feed].mean()
-  if not (impedance.re >= min_resistance and impedance.abs().is_finite()) {
-    fail NoSolution { megahertz }
+  if not impedance.abs().is_finite() { fail NoSolution { megahertz } }
+  Solution { megahertz, impedance, currents }
+}
+
+// The same, for figures that divide by the feed's resistance, as an SWR and a plain gain do.
+pub fn Model.solve(self, megahertz: F64) -> Solution {
+  claim if succeeds { identical(result.megahertz, megahertz) }
+  claim if succeeds {
+    @drive(megahertz) returns driven and identical(result, driven)
   }
 
-  Solution { megahertz, impedance, currents }
+  solution = @drive(megahertz)
+  if not (solution.impedance.re >= min_resistance) { fail NoSolution { megahertz } }
+  solution
 }

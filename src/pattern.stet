@@ -19,9 +19,9 @@ pub fn direction(aim: Bearing, bearing: Bearing) -> Vec3<F64> {
   forward * angle.cos() - left * angle.sin()
 }
 
-// Returns the gain toward a unit vector, as a ratio of power to an isotropic antenna's. It's for a
-// wave of the polarization that suits the antenna best, and leaves out the loss to mismatch.
-pub fn gain(solution: Solution, toward: Vec3<F64>) -> F64 {
+// Returns the power that's sent toward a unit vector, as a ratio to what an isotropic antenna would
+// send with these watts. It's for a wave of the polarization that suits the antenna best.
+fn gain_over(watts: F64, solution: Solution, toward: Vec3<F64>) -> F64 {
   k = moments.wavenumber(solution.megahertz)
   var in_phase = Vec3.zero<F64>(), quadrature = Vec3.zero<F64>()
   for current in solution.currents {
@@ -35,8 +35,20 @@ pub fn gain(solution: Solution, toward: Vec3<F64>) -> F64 {
 
   // Only current that flows across the line of sight radiates along it.
   across = in_phase.cross(toward).length_squared() + quadrature.cross(toward).length_squared()
+  space_ohms * k * k * across / (8.0 * pi * watts)
+}
+
+// Returns the gain before the loss to mismatch.
+pub fn gain(solution: Solution, toward: Vec3<F64>) -> F64 {
   watts_fed = solution.impedance.re / solution.impedance.abs_squared() / 2.0
-  space_ohms * k * k * across / (8.0 * pi * watts_fed)
+  gain_over(watts_fed, solution, toward)
+}
+
+// Returns the gain after that loss, from the power that the cable would offer to put one volt on
+// the feed. This holds far below the band too, where the feed's resistance is lost in rounding.
+pub fn net_gain(solution: Solution, cable_ohms: F64, toward: Vec3<F64>) -> F64 {
+  source_volts = Complex { re: 1.0 } + Complex { re: cable_ohms } / solution.impedance
+  gain_over(source_volts.abs_squared() / (8.0 * cable_ohms), solution, toward)
 }
 
 // Returns the gain at each whole degree of a circle that starts forward, and turns toward `side`.

@@ -1,7 +1,7 @@
 import math { tau }
 import random
 import ./antenna
-import ./models { dipole, element, meter_band }
+import ./models { dipole, element, meter_band, square_loop }
 import ./parser
 
 fn solved(text: Str) -> Solution {
@@ -86,6 +86,27 @@ test "a thick rod radiates all the power that it's fed, in any segment" {
   rod = dipole(480.0, "diameter {each(1, 12)} segments 5")
   solution = solved(rod.replace("feed rod", "feed rod segment {each(1..=3)}"))
   expect mean_gain(solution).is_near(1.0, 0.002)
+}
+
+test "the gain after the loss is less by the share that the feed reflects" {
+  (length, cable_ohms) = (each(200.0, 480.0, 900.0), each(50.0, 300.0))
+  solution = solved(dipole(length, "diameter 2") + element("back", -200.0, 510.0, "diameter 2"))
+  cable = Complex { re: cable_ohms }
+  reflected = ((solution.impedance - cable) / (solution.impedance + cable)).abs()
+  toward = direction(0, each(0, 50, 180))
+  expected = gain(solution, toward) * (1.0 - reflected * reflected)
+  expect net_gain(solution, cable_ohms, toward).is_near(expected, 1e-9 * expected)
+}
+
+// A small loop has a gain of 1.5, and next to no impedance beside the cable's.
+test "a loop that radiates too little for an SWR still has the textbook's gain after the loss" {
+  model =
+    moments.Model.new(antenna.lay_out(parser.parse(square_loop(250.0, "diameter 2")), [250.0]))
+  megahertz = each(1.0, 0.1, 0.01)
+  expect model.solve(megahertz) fails moments.NoSolution { .. }
+  resistance = 31_171.0 * (250.0 / antenna.wavelength(megahertz)).powi(4)
+  expected = 1.5 * 4.0 * resistance / 600.0
+  expect net_gain(model.drive(megahertz), 600.0, left).is_near(expected, 0.01 * expected)
 }
 
 test "bearings run clockwise from the aim, so 90 more is to the right" {
