@@ -66,6 +66,11 @@ pub fn Description.positions(self, values: [F64]) -> List<Position> {
   @points.map(point => point.position(values))
 }
 
+// Returns the arcs that give this frequency, or for none, those that are judged across the band.
+pub fn Description.arcs_at(self, megahertz: Megahertz?) -> List<Arc> {
+  @arcs.filter(arc => arc.megahertz == megahertz)
+}
+
 // Returns the highest frequency that the antenna is solved at.
 pub fn Description.top_megahertz(self) -> Megahertz {
   claim result >= @band.high and every arc in @arcs {

@@ -5,6 +5,7 @@ import ./description { Arc, Bearing, Decibels, Description }
 import ./moments { Model }
 import ./pattern
 import ./rejection { Rejection }
+import ./station
 import ./sweep { Reading, Sweep }
 
 pub type Design {
@@ -75,16 +76,17 @@ fn measure(described: Description, built: Antenna) -> (Sweep, List<Rejection>) {
     result.0.covers(built.band) and are_least(result.1, described, built)
   }
 
-  bearings = rejection.bearings_in(described.arcs)
+  bearings = rejection.bearings_in(described.arcs_at(none))
   swept = sweep_toward(bearings, described, built)
-  rejections = rejection.of_arcs(described.arcs, bearings, swept.readings)
+  stations = station.hear_all(described, built, swept.weakest.net_gain())
+  rejections = rejection.of_arcs(described.arcs, bearings, swept.readings, stations)
 
   (swept, rejections)
 }
 
 // Only claims call this. To them it's also none if the sweep would panic.
 fn fresh_sweep(described: Description, built: Antenna) -> Sweep? {
-  bearings = rejection.bearings_in(described.arcs)
+  bearings = rejection.bearings_in(described.arcs_at(none))
   unwanted = bearings.map(bearing => pattern.direction(described.aim, bearing))
   sweep.across_band(built, described.cable_ohms, unwanted) catch _ { none }
 }

@@ -316,3 +316,76 @@ test "an upright rod hears every bearing alike, so an arc is told its start and 
     """)
     == [Rejection { level: 0.0, bearing: 350, megahertz: 160.0 }]
 }
+
+// A rod and a reflector that's off to one side, so that no two bearings are heard alike.
+fn skewed(band: Str) -> Text {
+  """
+    band {band}
+    cable 75 ohms
+    aim 30 degrees
+    point a at 0, -200, -100
+    point b at 0, 200, 100
+    point c at -150, -180, -120
+    point d at -230, 260, 110
+    wire rod from a to b diameter 2 segments 13
+    wire reflector from c to d diameter 4 segments 12
+    feed rod
+
+    """
+}
+
+// Describes the antenna for the arc's frequency alone, and walks along the arc.
+fn plain_rejection(arc: Arc, megahertz: F64, wanted_gain: F64) -> Rejection {
+  alone = assess(parser.parse(skewed("{megahertz} to {megahertz} MHz")), [])
+  solution = Model.new(alone.built).solve(megahertz)
+  var least = Rejection { level: 999.0, bearing: 0, megahertz }
+  for step in 0..360 {
+    bearing = (arc.from + step) % 360
+    heard = pattern.gain(solution, pattern.direction(30, bearing)) * alone.swept.weakest.delivered
+    level = pattern.rejection(wanted_gain, heard)
+    if level < least.level { least = Rejection { level, bearing, megahertz } }
+    if bearing == arc.to { break }
+  }
+
+  least
+}
+
+test "mixed arcs are each told what a plain walk finds, and leave the band's figures alone" (
+  seed: u8,
+) {
+  var rng = random.new(seed)
+  bare = skewed("290 to 320 MHz checks 3")
+  lines = List.filled_by(1 + rng.below(5), at => {
+    from = 31 + rng.below(359)
+    to = from + rng.below(390 - from)
+    ending = ["", "at 40 MHz", "at 270 MHz", "at 305 MHz", "at 650 MHz"][rng.below(5)]
+    "reject arc{at} from {from % 360} to {to % 360} degrees by 9 dB {ending}"
+  })
+
+  described = parser.parse(bare + lines.join("\n"))
+  told = assess(described, [])
+  untold = assess(parser.parse(bare), [])
+  expect told.swept.readings.map(reading => Reading { ..reading, rejections: [] })
+    == untold.swept.readings
+  for at, arc in described.arcs {
+    expect told.rejections[at] == match arc.megahertz {
+      none => rejections_in(bare + lines[at])[0]
+      some(own) => plain_rejection(arc, own, untold.net_gain())
+    }
+  }
+}
+
+test "a Yagi's rejection of another frequency from behind agrees with the second solver's" {
+  megahertz = each(91.5, 152.6, 175.0)
+  gains = [(1.0, 160.0), (-1.0, megahertz)].map(((facing, solved_at)) => {
+    rods = three_rods.map(((x, length)) => Rod { x: x * facing, length })
+    figures = Yagi { rods, diameter: 6.0, gap: rods[0].length / 19.0 }.solve(solved_at)
+    cable = Complex { re: 50.0 }
+    reflected = (figures.impedance - cable) / (figures.impedance + cable)
+    figures.forward_gain * (1.0 - reflected.abs_squared())
+  })
+
+  settings = "band 160 to 160 MHz\nreject back from 180 to 180 degrees by 9 dB at {megahertz} MHz"
+  told = assess(described_yagi(settings, "diameter 6", three_rods), []).rejections[0]
+  expect (F64(told.level.units) / 1e6).is_near(10.0 * (gains[0] / gains[1]).log10(), 0.3)
+}

@@ -502,3 +502,92 @@ test "an antenna that's built from the cutting list has the rejection that was t
     expect rebuilt.contains("\nREJECTION, AIMED AT 40") and printed.ends_with(rebuilt)
   })
 }
+
+test "an arc with its own frequency is judged there, and may be mixed with the other kind"
+    with scenarios {
+  with_tool(() => {
+    lines = """
+      aim 150 degrees
+      reject paging from 300 to 20 degrees by 18 dB at 152.6 MHz
+      reject campus from 216 to 228 degrees by 12.5 dB
+      reject ours from 200 to 230 degrees by 25 dB at 91.5 MHz
+      """
+    section = """
+      REJECTION, AIMED AT 150 DEGREES
+      paging: 12.3 dB at 330 degrees and 152.600 MHz, which misses the goal of 18.
+      campus: 14.6 dB at 216 degrees and 160.000 MHz, which meets the goal of 12.5.
+      ours: 27.9 dB at 200 degrees and 91.500 MHz, which meets the goal of 25.
+      """
+    counted = yagi.replace("diameter 6", "diameter 6 segments 21")
+    expect_section(counted.replace("163 MHz", "163 MHz checks 3"), lines, section)
+  })
+}
+
+test "an upright rod keeps out a distant frequency by its mismatch alone" with scenarios {
+  with_tool(() => {
+    lines = "aim 180 degrees\nreject ours from 350 to 10 degrees by 10 dB at 90.3 MHz"
+    section = """
+      REJECTION, AIMED AT 180 DEGREES
+      ours: 16.2 dB at 350 degrees and 90.300 MHz, which meets the goal of 10.
+      """
+    rod = upright.replace("950", "880").replace("diameter 6", "diameter 6 segments 21")
+    expect_section(rod, lines, section)
+  })
+}
+
+// It's too long for the band, so it's better matched below it.
+const long_dipole = """
+  band 160 to 163 MHz checks 3
+  cable 75 ohms
+  point left at 0, 470, 0
+  point right at 0, -470, 0
+  wire rod from left to right diameter 6 segments 21
+  feed rod
+
+  """
+
+test "a station may be heard better than the band, and a null counts as -99 dBi after the loss"
+    with scenarios {
+  with_tool(() => {
+    lines = """
+      reject harbor from 170 to 190 degrees by 10 dB at 155 MHz
+      reject end from 90 to 90 degrees by 30 dB at 152.6 MHz
+      """
+    section = """
+      REJECTION, AIMED AT 0 DEGREES
+      harbor: -0.6 dB at 180 degrees and 155.000 MHz, which misses the goal of 10.
+      end: 100.4 dB at 90 degrees and 152.600 MHz, which meets the goal of 30.
+      """
+    expect_section(long_dipole, lines, section)
+  })
+}
+
+test "a frequency in the band is compared after the loss too" with scenarios {
+  with_tool(() => {
+    lines = """
+      reject rail from 180 to 180 degrees by 3 dB at 161.1 MHz
+      reject rear from 180 to 180 degrees by 3 dB
+      """
+    section = """
+      REJECTION, AIMED AT 0 DEGREES
+      rail: -0.2 dB at 180 degrees and 161.100 MHz, which misses the goal of 3.
+      rear: 0.0 dB at 180 degrees and 160.000 MHz, which misses the goal of 3.
+      """
+    expect_section(long_dipole, lines, section)
+  })
+}
+
+test "an arc's frequency gets no figures if it's 0, or too high for the segments" with scenarios {
+  with_tool(() => {
+    (arc, message) = each(
+      ("170 to 190 degrees by 10 dB at 0", "line 8: an arc's frequency has to be above 0 MHz"),
+      ("350 to 10 degrees by 10 dB at 152.6", "line 8: `paging` includes the aim, at 0 degrees"),
+      (
+        "170 to 190 degrees by 10 dB at 929",
+        "wire rod: its segments of 45.238 mm are too long for the arc at 929 MHz: a tenth of that wavelength is 32.270 mm",
+      ),
+    )
+    write_file("rod", "{upright}reject paging from {arc} MHz")
+    expect run_command("{each("solve", "trim")} rod") == failure(1, "rod: {message}")
+  })
+}

@@ -1,10 +1,14 @@
 // Judges each arc that's to be kept out by the bearing and the frequency where it does worst.
-import ./description { Arc, Bearing, Decibels, degrees_clockwise }
+import ./description { Arc, Bearing, Decibels, Megahertz, degrees_clockwise }
 import ./sweep { Reading }
 
 pub data Rejection { level: Decibels, bearing: Bearing, megahertz: F64 } where megahertz > 0.0
 
 pub fn Rejection.meets(self, arc: Arc) -> Bool { @level >= arc.needed }
+
+// A frequency that some arcs give as their own, with the rejection there toward each of their
+// bearings.
+pub data Station { megahertz: Megahertz, by_bearing: List<Rejection> }
 
 // Lists each bearing once, so that overlapping arcs take no more time or memory than a full circle.
 pub fn bearings_in(arcs: [Arc]) -> List<Bearing> {
@@ -71,8 +75,14 @@ fn least_in(arc: Arc, by_bearing: [Rejection]) -> Rejection {
     else panic("an arc includes its first bearing")
 }
 
-// Returns each arc's least rejection. The readings have to go up the band.
-pub fn of_arcs(arcs: [Arc], bearings: [Bearing], readings: [Reading]) -> List<Rejection> {
+// Returns each arc's least rejection, from its station if it gives a frequency, or else from the
+// readings. Those have to go up the band.
+pub fn of_arcs(
+  arcs: [Arc],
+  bearings: [Bearing],
+  readings: [Reading],
+  stations: [Station],
+) -> List<Rejection> {
   proved require every reading in readings { reading.rejections.size == bearings.size }
   claim result.size == arcs.size
   claim every at, arc in arcs { result[at].is_least(arc, bearings, readings) }
@@ -81,7 +91,11 @@ pub fn of_arcs(arcs: [Arc], bearings: [Bearing], readings: [Reading]) -> List<Re
   }
 
   by_bearing = List.filled_by(bearings.size, at => least_toward(at, bearings, readings))
-  arcs.map(arc => least_in(arc, by_bearing))
+  arcs.map(arc => {
+    own = arc.megahertz else return least_in(arc, by_bearing)
+    station = stations.first_where(heard => heard.megahertz == own) else panic("each one was heard")
+    least_in(arc, station.by_bearing)
+  })
 }
 
 // Returns the most by which any arc misses its goal, or 0 if none does.

@@ -49,7 +49,7 @@ test "an arc is told the first least rejection that a walk along it finds, going
     least
   })
 
-  expect of_arcs(arcs, bearings, readings) == walked
+  expect of_arcs(arcs, bearings, readings, []) == walked
 }
 
 test "only the bearings in an arc are worked out, and each just once" {
