@@ -494,6 +494,7 @@ test "an antenna that's built from the cutting list has the rejection that was t
       aim 40 degrees
       reject far from 190 to 250 degrees by 4 dB
       reject near from 300 to 5 degrees by 0.5 dB
+      {each("", "reject paging from 180 to 200 degrees by 6 dB at 152.6 MHz")}
       """
     write_file("odd", text)
     printed = run_command("trim odd").stdout
@@ -589,5 +590,27 @@ test "an arc's frequency gets no figures if it's 0, or too high for the segments
     )
     write_file("rod", "{upright}reject paging from {arc} MHz")
     expect run_command("{each("solve", "trim")} rod") == failure(1, "rod: {message}")
+  })
+}
+
+test "trim gives up gain to keep out another frequency, and exits with 4 if that's not enough"
+    with scenarios {
+  with_tool(() => {
+    arc = "reject club from 170 to 190 degrees by 10 dB at 146.52 MHz"
+    write_file("rod", upright.replace("950", "880") + arc)
+    result = run_command("trim rod")
+    expect result.exit_code == 4 and result.stderr == "{too_little} club\n"
+    expect result.stdout.starts_with("""
+      TRIMMING
+                                Before  After
+      span (mm)                    880    852
+      Worst SWR                   1.20   1.50
+      Least forward gain (dBi)    2.11   1.93
+      Rejection of club (dB)       1.2    1.9
+      """)
+    expect result.stdout.contains(
+      "\nclub: 1.9 dB at 170 degrees and 146.520 MHz, which misses the goal of 10.\n"
+    )
+    expect result.stdout.contains("which meets the goal of 1.5.")
   })
 }

@@ -174,6 +174,25 @@ test "with arcs too, it finds the length that trying every one finds" {
   expect best.meets(swr_goal) == is_matched and (best.shortfall == 0.0) == is_kept_out
 }
 
+test "with an arc's own frequency too, it finds the length that trying every one finds" {
+  (station, behind, is_kept_out) = each(
+    (1.0, 1.0, true),  // The most gain meets every goal.
+    (9.0, 1.0, true),  // Gain gives way to the station.
+    (30.0, 1.0, false),
+    (12.0, 12.0, false),  // The two kinds of arc pull against each other.
+  )
+  text = with_reflector("560 from 470 to 570") + """
+    goal swr 3
+    reject station from 170 to 190 degrees by {station} dB at 275 MHz
+    reject behind from 180 to 180 degrees by {behind} dB
+    """
+  described = parser.parse(text)
+  all = List.filled_by(1001, tenths => design.assess(described, [460.0, F64(4700 + tenths) / 10.0]))
+  best = trimmed(text)
+  expect best.values == all.min_by(candidate => rank(candidate, described))?.values
+  expect best.meets(3.0) and (best.shortfall == 0.0) == is_kept_out
+}
+
 test "an arc that every design misses alike leaves the choice to gain" {
   text = dipole("520 from 400 to 600", coarse)
   best = trimmed(text + "reject back from 180 to 180 degrees by 10.1 dB")

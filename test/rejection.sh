@@ -1,12 +1,12 @@
 #!/bin/sh
-# Runs the built program, $PROGRAM, to trim the example Yagi for the half circle behind it.
+# Runs the built program, $PROGRAM, to trim the example Yagi to keep signals out.
 set -eu
 examples=$(dirname "$0")/../examples
 
-# Takes the arc's goal, and the exit code to expect.
+# Takes the lines to add, and the exit code to expect.
 trim_for() {
   sed 's/^band .*/& checks 3/' "$examples/yagi.txt" > yagi.txt
-  echo "reject rear from 90 to 270 degrees by $1 dB" >> yagi.txt
+  echo "$1" >> yagi.txt
   code=0
   "$PROGRAM" trim yagi.txt > report 2> errors || code=$?
   test "$code" = "$2" || { echo "expected $2, but got $code: $(cat report errors)"; exit 1; }
@@ -20,13 +20,19 @@ expect_row() {
     END { exit !found }' || { echo "expected $1 from $2 to $3 or more: $(cat report)"; exit 1; }
 }
 
-trim_for 20 0
+trim_for 'reject rear from 90 to 270 degrees by 20 dB' 0
 expect_row 'Rejection of rear (dB)' 15.2 20
 expect_row 'Least forward gain (dBi)' 7.47 7.7
 
 # A goal that's out of reach gets as much as can be had, however far out it is.
 for goal in 40 1000000000; do
-  trim_for "$goal" 4
+  trim_for "reject rear from 90 to 270 degrees by $goal dB" 4
   expect_row 'Rejection of rear (dB)' 15.2 24.5
   grep -q 'rejection of rear$' errors
 done
+
+# A transmitter below the band.
+trim_for 'aim 150 degrees
+reject paging from 300 to 20 degrees by 18 dB at 152.6 MHz' 0
+expect_row 'Rejection of paging (dB)' 12.3 18
+expect_row 'Least forward gain (dBi)' 7.47 7.9
