@@ -80,7 +80,10 @@
   described. The same description always gives the same result.
 - `trim` refuses a description whose own model is refused, or in which no dimension with a range
   moves a wire. It passes over any other dimensions that give a refused model.
-- An antenna whose feed resistance is under a millionth of an ohm is refused, as rounding would
-  spoil its figures. So are a diameter under 0.001 mm, and a number or coordinate over a billion.
+- An antenna whose feed resistance in the band is under a millionth of an ohm is refused, as
+  rounding would spoil its figures. So are a diameter under 0.001 mm, and a number or coordinate
+  over a billion.
+- At an arc's own frequency the resistance may be any size. That frequency is only too low if the
+  solver's arithmetic fails there, as it does below about 1e-148 MHz, and then the model is refused.
 - A band has at most 100,000 checks, and a model at most 100,000 segments. Memory runs out sooner:
   each frequency that's being solved takes 16 bytes times the square of the count of segments.

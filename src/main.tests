@@ -614,3 +614,28 @@ test "trim gives up gain to keep out another frequency, and exits with 4 if that
     expect result.stdout.contains("which meets the goal of 1.5.")
   })
 }
+
+// At each of these, a band would be refused for the quad's tiny resistance.
+test "a station far below the band gets its figure" with scenarios {
+  with_tool(() => {
+    (megahertz, told) = each(
+      ("1", "103.0 dB at 90 degrees and 1.000 MHz"),
+      ("0.001", "105.5 dB at 10 degrees and 0.001 MHz"),
+      ("1e-100", "105.5 dB at 10 degrees and 0.000 MHz"),
+    )
+    line = "reject am from 10 to 350 degrees by 60 dB at {megahertz} MHz"
+    expect_section(
+      quad,
+      line,
+      "REJECTION, AIMED AT 0 DEGREES\nam: {told}, which meets the goal of 60.",
+    )
+  })
+}
+
+test "a frequency so low that the solver overflows is refused" with scenarios {
+  with_tool(() => {
+    write_file("low", "{vee}reject am from 10 to 350 degrees by 60 dB at 1e-300 MHz")
+    expect run_command("solve low")
+      == failure(1, "low: at 1e-300 MHz, the antenna radiates too little to be solved")
+  })
+}

@@ -28,3 +28,10 @@ grep -qF 'Worst SWR: 1.52 at 160.000 MHz' report
 seq 2000 | sed 's/.*/reject arc& from 1 to 359 degrees by 3 dB/' >> fine.txt
 "$PROGRAM" solve fine.txt > report
 test "$(grep -c '^arc[0-9]*: 0.0 dB at 180 degrees and 160.000 MHz, which misses' report)" = 2000
+
+# As many again, each at a frequency of its own. None adds a row to the mismatch table.
+seq 2000 | awk '{ print "reject own" $1, "from 1 to 359 degrees by 3 dB at", $1 / 10, "MHz" }' >> fine.txt
+"$PROGRAM" solve fine.txt > report
+test "$(grep -c '^own[0-9]*: .* MHz, which' report)" = 2000
+grep -q '^own1600: 0.0 dB at 180 degrees and 160.000 MHz, which misses' report
+test "$(grep -c '^ *[0-9]*\.[0-9][0-9][0-9]  ' report)" = 100000
