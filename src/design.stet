@@ -41,12 +41,41 @@ spec fn gives(built: Antenna, aim: Bearing, told: Rejection) -> Bool {
     ) == told.level
 }
 
+// Whether the antenna gives just this rejection at its bearing and frequency, and at least as much
+// there at every whole degree of the arc.
+spec fn holds_down(
+  described: Description,
+  built: Antenna,
+  wanted_gain: F64,
+  arc: Arc,
+  told: Rejection,
+) -> Bool {
+  model = Model.new(built)
+  station.fresh_rejection(described, model, wanted_gain, told.megahertz, told.bearing) == told.level
+    and every bearing: Bearing {
+      if arc.spans(bearing) {
+        station.fresh_rejection(described, model, wanted_gain, told.megahertz, bearing)
+            is some(fresh)
+          and fresh >= told.level
+      }
+    }
+}
+
 // Whether each arc has the least rejection that the antenna gives in it, and a place that has it.
-spec fn are_least(rejections: [Rejection], described: Description, built: Antenna) -> Bool {
+// An arc with its own frequency is told that one, and is compared with the band's weakest gain.
+spec fn are_least(
+  rejections: [Rejection],
+  described: Description,
+  built: Antenna,
+  swept: Sweep,
+) -> Bool {
   rejections.size == described.arcs.size and every at, arc in described.arcs {
-    keeps_out(built, described.aim, arc, rejections[at].level)
-      and arc.spans(rejections[at].bearing)
-      and gives(built, described.aim, rejections[at])
+    told = rejections[at]
+    arc.spans(told.bearing) and match arc.megahertz {
+      none => keeps_out(built, described.aim, arc, told.level) and gives(built, described.aim, told)
+      some(own) =>
+        told.megahertz == own and holds_down(described, built, swept.weakest.net_gain(), arc, told)
+    }
   }
 }
 
@@ -73,13 +102,33 @@ fn sweep_toward(bearings: [Bearing], described: Description, built: Antenna) -> 
 
 fn measure(described: Description, built: Antenna) -> (Sweep, List<Rejection>) {
   claim if succeeds {
-    result.0.covers(built.band) and are_least(result.1, described, built)
+    result.0.covers(built.band) and are_least(result.1, described, built, result.0)
   }
 
   bearings = rejection.bearings_in(described.arcs_at(none))
+  prove every arc in described.arcs {
+    every bearing: Bearing {
+      if arc.megahertz is none and arc.spans(bearing) { bearings.has(bearing) }
+    }
+  }
+
   swept = sweep_toward(bearings, described, built)
   stations = station.hear_all(described, built, swept.weakest.net_gain())
   rejections = rejection.of_arcs(described.arcs, bearings, swept.readings, stations)
+  prove every at, arc in described.arcs {
+    if arc.megahertz is none { keeps_out(built, described.aim, arc, rejections[at].level) }
+  }
+
+  prove every at, arc in described.arcs {
+    if arc.megahertz is none { gives(built, described.aim, rejections[at]) }
+  }
+
+  prove every at, arc in described.arcs {
+    if arc.megahertz is some(own) {
+      rejections[at].megahertz == own
+        and holds_down(described, built, swept.weakest.net_gain(), arc, rejections[at])
+    }
+  }
 
   (swept, rejections)
 }
@@ -92,8 +141,8 @@ fn fresh_sweep(described: Description, built: Antenna) -> Sweep? {
 }
 
 // Only claims call this too. What it returns is pinned down by `measure`'s own claim.
-fn fresh_rejections(described: Description, built: Antenna) -> List<Rejection>? {
-  (measure(described, built).1) catch _ { none }
+fn fresh_figures(described: Description, built: Antenna) -> (Sweep, List<Rejection>)? {
+  measure(described, built) catch _ { none }
 }
 
 // Whether the antenna is the described one at these dimensions, and the figures are what it gives
@@ -104,7 +153,8 @@ pub spec fn Design.follows(self, described: Description) -> Bool {
     and @swept.covers(described.band)
     and fresh_sweep(described, @built) is some(fresh)
     and identical(@swept, fresh)
-    and fresh_rejections(described, @built) is some(rejections)
+    and fresh_figures(described, @built) is some((measured, rejections))
+    and identical(@swept, measured)
     and identical(@rejections, rejections)
     and @rejections.size == described.arcs.size
     and @shortfall == rejection.shortfall(described.arcs, rejections)

@@ -63,12 +63,16 @@ fn least_toward(at: Size, bearings: [Bearing], readings: [Reading]) -> Rejection
   Rejection { level: worst.rejections[at], bearing: bearings[at], megahertz: worst.megahertz }
 }
 
+// Whether this is one of those that were found, and none of them that's in the arc has less.
+pub spec fn Rejection.is_least_of(self, arc: Arc, by_bearing: [Rejection]) -> Bool {
+  any found in by_bearing { identical(found, self) } and every found in by_bearing {
+    if arc.spans(found.bearing) { @level <= found.level }
+  }
+}
+
 // Among equals, it takes the lowest frequency, and then the first bearing along the arc.
 fn least_in(arc: Arc, by_bearing: [Rejection]) -> Rejection {
-  claim arc.spans(result.bearing) and any found in by_bearing { identical(found, result) }
-  claim every found in by_bearing {
-    if arc.spans(found.bearing) { result.level <= found.level }
-  }
+  claim arc.spans(result.bearing) and result.is_least_of(arc, by_bearing)
 
   inside = by_bearing.filter(found => arc.includes(found.bearing))
   inside.min_by(found => (found.level, found.megahertz, degrees_clockwise(arc.from, found.bearing)))
@@ -85,9 +89,19 @@ pub fn of_arcs(
 ) -> List<Rejection> {
   proved require every reading in readings { reading.rejections.size == bearings.size }
   claim result.size == arcs.size
-  claim every at, arc in arcs { result[at].is_least(arc, bearings, readings) }
+  claim every at, arc in arcs { arc.spans(result[at].bearing) }
   claim every at, arc in arcs {
-    arc.spans(result[at].bearing) and result[at].is_among(bearings, readings)
+    if arc.megahertz is none {
+      result[at].is_least(arc, bearings, readings) and result[at].is_among(bearings, readings)
+    }
+  }
+
+  claim every at, arc in arcs {
+    if arc.megahertz is some(own) {
+      any station in stations {
+        station.megahertz == own and result[at].is_least_of(arc, station.by_bearing)
+      }
+    }
   }
 
   by_bearing = List.filled_by(bearings.size, at => least_toward(at, bearings, readings))

@@ -2,10 +2,45 @@
 // two reach the cable. Nothing here has a say in the band's figures.
 import parallel
 import ./antenna { Antenna }
-import ./description { Bearing, Description, Megahertz }
+import ./description { Bearing, Decibels, Description, Megahertz }
 import ./moments { Model }
 import ./pattern
 import ./rejection { Rejection, Station }
+
+// Only claims call this. To them it's also none if solving would panic.
+pub fn fresh_rejection(
+  described: Description,
+  model: Model,
+  wanted_gain: F64,
+  megahertz: F64,
+  bearing: Bearing,
+) -> Decibels? {
+  solution = model.drive(megahertz) catch _ { return none }
+  toward = pattern.direction(described.aim, bearing)
+  pattern.rejection(wanted_gain, pattern.net_gain(solution, described.cable_ohms, toward))
+}
+
+// Whether the station has every bearing of the arcs that give its frequency, and each level is what
+// solving the model there gives.
+pub spec fn is_heard(
+  station: Station,
+  described: Description,
+  model: Model,
+  wanted_gain: F64,
+) -> Bool {
+  every found in station.by_bearing {
+    identical(found.megahertz, station.megahertz)
+      and fresh_rejection(described, model, wanted_gain, station.megahertz, found.bearing)
+        == found.level
+  }
+    and every arc in described.arcs {
+      every bearing: Bearing {
+        if arc.megahertz == station.megahertz and arc.spans(bearing) {
+          any found in station.by_bearing { found.bearing == bearing }
+        }
+      }
+    }
+}
 
 fn own_frequencies(described: Description) -> List<Megahertz> {
   var frequencies = List<Megahertz>()
@@ -17,6 +52,8 @@ fn own_frequencies(described: Description) -> List<Megahertz> {
 }
 
 fn hear(described: Description, model: Model, wanted_gain: F64, megahertz: Megahertz) -> Station {
+  claim if succeeds { is_heard(result, described, model, wanted_gain) }
+
   solution = model.drive(megahertz)
   by_bearing = rejection.bearings_in(described.arcs_at(megahertz)).map(bearing => {
     toward = pattern.direction(described.aim, bearing)
@@ -29,6 +66,10 @@ fn hear(described: Description, model: Model, wanted_gain: F64, megahertz: Megah
 
 // Solves the antenna once at each frequency that an arc gives. `wanted_gain` is after the loss.
 pub fn hear_all(described: Description, built: Antenna, wanted_gain: F64) -> List<Station> {
+  claim if succeeds {
+    every station in result { is_heard(station, described, Model.new(built), wanted_gain) }
+  }
+
   frequencies = own_frequencies(described)
   if frequencies.is_empty() { return [] }  // A Model takes a while to make.
   model = Model.new(built)
