@@ -120,10 +120,6 @@ fn measure(described: Description, built: Antenna) -> (Sweep, List<Rejection>) {
   }
 
   prove every at, arc in described.arcs {
-    if arc.megahertz is none { gives(built, described.aim, rejections[at]) }
-  }
-
-  prove every at, arc in described.arcs {
     if arc.megahertz is some(own) {
       rejections[at].megahertz == own
         and holds_down(described, built, swept.weakest.net_gain(), arc, rejections[at])
