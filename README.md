@@ -42,11 +42,11 @@ Lengths are in millimeters. Forward is +x, left is +y and up is +z. Lines may co
 | `wire NAME from POINT to POINT diameter LENGTH [segments COUNT]` | Wires that name the same point are joined. For a T, end three wires at one point. |
 | `feed WIRE [segment NUMBER]` | Exactly one. It's the wire's middle segment, or if the wire gives its `segments`, the one counted from its first point. |
 | `aim BEARING degrees` | At most one. It's forward's bearing on the map, or 0 if it's left out. |
-| `reject NAME from BEARING to BEARING degrees by GOAL dB` | Any number. Each is an arc of directions to keep out, with a goal above 0. |
+| `reject NAME from BEARING to BEARING degrees by GOAL dB [at FREQUENCY MHz]` | Any number. Each is an arc of directions to keep out, with a goal above 0. It's judged across your band, or at the unwanted station's own frequency, which is above 0. |
 
-A model is refused if a segment is longer than a tenth of the band's shortest wavelength, or shorter
-than twice its diameter, if wires touch anywhere but at a joint, or if the middle of the feed
-segment is inside another wire.
+A model is refused if a segment is longer than a tenth of the shortest wavelength, in the band or at
+an arc's own frequency, or shorter than twice its diameter, if wires touch anywhere but at a joint,
+or if the middle of the feed segment is inside another wire.
 
 The model is bare, lossless metal in free space, with a balanced feed. Describe a metal boom or mast
 as wires, keep the antenna clear of the ground, and use a balun.
@@ -57,8 +57,8 @@ checks for touching and for room at the feed.
 
 ## Keeping signals out
 
-Say that the example Yagi points at 150 degrees, with a paging transmitter behind it. Add these
-lines to examples/yagi.txt:
+Say that the example Yagi points at 150 degrees, with a paging transmitter behind it, somewhere
+in your band. Add these lines to examples/yagi.txt:
 
     aim 150 degrees
     reject paging from 300 to 20 degrees by 18 dB
@@ -81,6 +81,26 @@ arc's is the least at any whole degree in it and any frequency checked, rounded 
 Among designs that meet the SWR goal, trimming takes the one whose worst arc misses its goal by
 least, and then the one with the most gain. Rejection beyond a goal earns nothing, and a goal that's
 out of reach gets all that can be had, whatever that costs in gain.
+
+### A station on its own frequency
+
+That arc says nothing about signals outside your band: the trimmed Yagi holds down a transmitter on
+152.6 MHz by only 8.9 dB. So if you know the station's frequency, end the line with it:
+
+    reject paging from 300 to 20 degrees by 18 dB at 152.6 MHz
+
+`solve` then prints this, and `trim` meets the goal with 8.04 dBi of forward gain:
+
+    paging: 12.3 dB at 330 degrees and 152.600 MHz, which misses the goal of 18.
+
+Such an arc compares the two signals as they reach the cable. Its rejection is the report's least
+forward gain after the loss, less the gain toward a bearing at that frequency, after the loss to
+mismatch there. All else is as for any arc, and the two kinds may be mixed.
+
+The frequency may be in your band or outside it. It adds no row to the mismatch table, and has no
+say in a design's worst SWR, its least forward gain or any other arc. But the segments have to be
+short enough for it, and the usual counts only reach about four times the top of the band. Above
+that, give the wires more `segments`: the example Yagi needs 31 on each for 929 MHz.
 
 ## How far to trust the figures
 
@@ -123,18 +143,20 @@ runs that finish: they don't rule out a crash, or that a good model is refused.
   the ends, thickness and segment length that the solver is given. Joined wires are checked from
   both sides. The check's geometry is only tested.
 - **Segments.** A wire that gives its count of segments has just that many. Every wire's length,
-  divided by its count, is within the two limits above, and the test of those limits refuses no
-  length that's within them. The solver's segments have their wire's radius, and each spans an equal
-  share of it, to 0.00001 mm in each coordinate.
+  divided by its count, is within the two limits above, at the top of the band and at the highest
+  frequency that an arc gives above it. The tests of those limits refuse no length that's within
+  them. The solver's segments have their wire's radius, and each spans an equal share of it, to
+  0.00001 mm in each coordinate.
 - **The match.** The `Worst SWR` line gives the highest SWR of the frequencies checked, and says
   that the goal is met just when it's met at all of them. The `Least forward gain` line gives the
   lowest gain. Both ends of the band are among those frequencies.
-- **Rejection.** Each `reject` line gives an arc with its name and bearings, and no accepted arc
-  includes the aim. Each arc has a line in the report, with the least rejection that the antenna in
-  the cutting list gives at any whole degree of it and any frequency checked, and a bearing and a
-  frequency that have it. The line says that the goal is met just when that's at least the goal.
-  Reading the aim and the goal, turning a bearing into a direction, and the formula for rejection
-  are only tested.
+- **Rejection.** Each `reject` line gives an arc with its name, its bearings and any frequency, and
+  no accepted arc includes the aim. Each arc has a line in the report, with the least rejection that
+  the antenna in the cutting list gives at any whole degree of it, and a bearing and a frequency
+  that have it. That's the least at any frequency checked, or else at the arc's own, with your cable
+  and against the report's least forward gain. The line says that the goal is met just when that's
+  at least the goal. Reading the aim, the goal and the frequency's digits, turning a bearing into a
+  direction, and the formulas for rejection and for the gain after the loss are only tested.
 - **Whose figures they are.** The reading at each frequency comes from solving the antenna that the
   cutting list is made from, with your cable.
 - **Trimming.** `solve` reports on your own dimensions, and `trim` on some within your ranges. A
@@ -158,7 +180,8 @@ runs that finish: they don't rule out a crash, or that a good model is refused.
   working out where each point is. The proofs start from those.
 - Which bearing and frequency an arc is told among equals, which is compared with a plain walk along
   it, and which arcs `trim` names as missed. Rejection from behind is compared with the second
-  solver's for two Yagis.
+  solver's for two Yagis, and for one of them at three frequencies outside its band.
+- That an arc's own frequency changes neither the segments, the band's figures nor any other arc's.
 - That good models are accepted, and that frequencies are evenly spaced inside the band.
 - How far apart two wires are, and whether one folds onto another. Both are compared with points
   sampled along the wires.
@@ -171,5 +194,5 @@ runs that finish: they don't rule out a crash, or that a good model is refused.
 
 ## What's checked as it runs
 
-The solver isn't run above the top of the band, where segments could be too long, and no reading has
-an SWR or a forward gain that isn't a number. Either would stop the program with 101.
+The solver isn't run above the highest frequency that the segments were checked for, and no reading
+has an SWR or a forward gain that isn't a number. Either would stop the program with 101.

@@ -24,6 +24,14 @@ expect_text solved 'paging: 15.2 dB at 330 degrees and 163.000 MHz, which misses
 expect_text trimmed 'Least forward gain (dBi)    7.47   7.93'
 expect_text trimmed 'Rejection of paging (dB)    15.2   18.0'
 
+# The same signal, on its own frequency.
+sed 's/^reject .*/& at 152.6 MHz/' paging.txt > station.txt
+"$PROGRAM" solve station.txt > solved
+expect_text solved 'paging: 12.3 dB at 330 degrees and 152.600 MHz, which misses the goal of 18.'
+"$PROGRAM" trim station.txt > trimmed
+expect_text trimmed 'Least forward gain (dBi)    7.47   8.04'
+expect_text trimmed 'Rejection of paging (dB)    12.3   18.0'
+
 "$PROGRAM" trim "$examples/quad.txt" > trimmed
 expect_text trimmed 'Least forward gain, after the loss: 7.83 dBi'
 expect_text trimmed 'Join at f3: driven_left, driven_top.'
