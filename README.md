@@ -127,45 +127,49 @@ that, give the wires more `segments`: the example Yagi needs 31 on each for 929 
 
 ## What's proved
 
-For any description and any dimensions, whether yours or the trimmer's. These proofs are about the
-runs that finish: they don't rule out a crash, or that a good model is refused.
+These hold for any description and any dimensions, whether yours or the trimmer's. Three gaps apply
+to them all:
 
-- **The feed.** A description is accepted only if it has exactly one `feed` line. Just one of the
-  solver's segments is marked as the feed, and it's the one that the line names. The impedance comes
-  from that segment's mean current, and the cutting list says to break the wire in its middle.
-- **Room for the feed.** A design only gets figures if the middle of its feed segment is farther
-  from every other wire's axis than that wire's radius. This check refuses none that's clear by more
-  than 0.000001 mm. Working out that middle and its distance is only tested, and the cutting list
-  rounds the place to 0.001 mm.
+- They don't rule out a crash, or that a good model is refused.
+- They say which figures you're told, and not that those agree with physics.
+- "The antenna" is the one that the cutting list is made from. Printing its lengths and positions
+  there is only tested, as are the report's other tables, its plots and all rounding.
+
+The rules:
+
+- **The feed.** A description is accepted only if it has exactly one `feed` line. Just one segment
+  is marked as the feed, and it's the one that the line names. The impedance comes from that
+  segment's mean current, and you're told to break the wire at that segment's middle.
+- **Room for the feed.** A design only gets figures if the middle of its feed segment is outside
+  every other wire. One that's clear by more than 0.000001 mm isn't refused for this. Working out
+  that middle and its distance from a wire is only tested.
 - **Joints.** Each wire is an unbroken chain of segments between the two points that it names, so
   wires that name the same point stay joined.
-- **Touching.** A model is accepted only if every pair of wires passes the check for touching, with
-  the ends, thickness and segment length that the solver is given. Joined wires are checked from
-  both sides. The check's geometry is only tested.
-- **Segments.** A wire that gives its count of segments has just that many. Every wire's length,
-  divided by its count, is within the two limits above, at the top of the band and at the highest
-  frequency that an arc gives above it. The tests of those limits refuse no length that's within
-  them. The solver's segments have their wire's radius, and each spans an equal share of it, to
-  0.00001 mm in each coordinate.
-- **The match.** The `Worst SWR` line gives the highest SWR of the frequencies checked, and says
-  that the goal is met just when it's met at all of them. The `Least forward gain` line gives the
-  lowest gain. Both ends of the band are among those frequencies.
-- **Rejection.** Each `reject` line gives an arc with its name, its bearings and any frequency, and
-  no accepted arc includes the aim. Each arc has a line in the report, with the least rejection that
-  the antenna in the cutting list gives at any whole degree of it, and a bearing and a frequency
-  that have it. That's the least at any frequency checked, or else at the arc's own, with your cable
-  and against the report's least forward gain. The line says that the goal is met just when that's
-  at least the goal. Reading the aim, the goal and the frequency's digits, turning a bearing into a
-  direction, and the formulas for rejection and for the gain after the loss are only tested.
-- **Whose figures they are.** The reading at each frequency comes from solving the antenna that the
-  cutting list is made from, with your cable.
-- **Trimming.** `solve` reports on your own dimensions, and `trim` on some within your ranges. A
-  design that met the SWR goal still meets it, with no more shortfall, which is the most that any
-  arc misses its goal by. It only loses gain if that shortfall is less. Any other design is matched
-  no worse.
-- **The command.** Once it has read the file, a refused model prints no figures, and exits with 1.
-  For any other, it exits with 3 if printing fails. Otherwise that report ends what's printed, and
-  the exit code is 4 if a trimmed design misses the SWR goal or any arc's, or else 0.
+- **Touching.** A model is accepted only if every pair of its wires passes the check for touching.
+  The check's geometry is only tested.
+- **Segments.** A wire that gives its count of segments has just that many. Its length divided by
+  its count is at least twice its diameter, and at most a tenth of the wavelength, in the band and
+  at every arc's own frequency. The checks of those limits refuse no length that's within them.
+  Each segment is as thick as its wire, and spans an equal share of it, to 0.00001 mm in each
+  coordinate.
+- **The match.** The antenna is solved with your cable at each frequency checked, and those include
+  both ends of the band. The `Worst SWR` line gives their highest SWR, and says that the goal is met
+  just when it's met at all of them. The `Least forward gain` line gives their lowest forward gain,
+  after the loss.
+- **Arcs.** Each `reject` line gives an arc with that name, those bearings and any frequency that it
+  ends with. No accepted arc includes the aim.
+- **Rejection.** Each arc's line in the report gives the antenna's least rejection at any whole
+  degree of the arc, and a bearing and a frequency that have it. It says that the goal is met just
+  when that's enough. An arc with its own frequency is judged there, with your cable, against the
+  report's least forward gain. Any other is judged at every frequency checked. Turning a bearing
+  into a direction, and the formula for rejection, are only tested.
+- **Trimming.** `solve` reports on your own dimensions, and `trim` on some within your ranges. If
+  your design misses the SWR goal, the trimmed one's SWR is no worse. If yours meets it, so does the
+  trimmed one. Then the most by which any arc misses its goal doesn't grow, and you only lose gain
+  if it shrinks. But an arc that met its goal may come to miss it, to help one that missed by more.
+- **The command.** Once the file is read, a refused model gets no figures, and exit code 1. For any
+  other, the code is 3 if printing fails. Otherwise the design's whole report is printed, and the
+  code is 4 if a trimmed design misses the SWR goal or any arc's, or else 0.
 
 ## What's only tested
 
@@ -176,12 +180,13 @@ runs that finish: they don't rule out a crash, or that a good model is refused.
   are also compared with a second solver, which uses Hallén's equation, and a dipole and a ground
   plane with the owner's figures. The charge at a rod's tip is compared with a charged tube's.
   Random tangles of wire have to radiate the power that they're fed.
-- Splitting the description into lines and words, reading its lengths, band, cable and goal, and
-  working out where each point is. The proofs start from those.
+- Splitting the description into lines and words, reading its lengths, frequencies, cable, aim and
+  goals, and working out where each point is. The proofs start from those.
 - Which bearing and frequency an arc is told among equals, which is compared with a plain walk along
   it, and which arcs `trim` names as missed. Rejection from behind is compared with the second
   solver's for two Yagis, and for one of them at three frequencies outside its band.
-- That an arc's own frequency changes neither the segments, the band's figures nor any other arc's.
+- That for given dimensions, an arc's own frequency changes neither the segments, the band's figures
+  nor any other arc's.
 - That good models are accepted, and that frequencies are evenly spaced inside the band.
 - How far apart two wires are, and whether one folds onto another. Both are compared with points
   sampled along the wires.
@@ -189,8 +194,10 @@ runs that finish: they don't rule out a crash, or that a good model is refused.
 - Rounding numbers for print, the report's tables and plots, and its `Join` lines. An antenna that's
   described again from just its cutting list has to give the same impedance and gain, to one part in
   10,000, at wavelengths from 10 mm to 10 m.
-- That trimming finds a good design. It's a search, which may miss the best one. Within each of its
-  rounds, it's proved to pass over no better design.
+- That trimming finds a good design. It's a search, which may miss the best one, and the rule above
+  would hold even if it changed nothing. It passes over dimensions that give a refused model,
+  without saying so. That can cost gain or the match if an arc's own frequency is nearly too high
+  for the segments, so give the wires more `segments` then.
 
 ## What's checked as it runs
 
