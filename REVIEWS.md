@@ -74,3 +74,89 @@ Each of these follows the rules as they're written, but could hurt.
 - **Size:** 100,000 checks with arcs of 359 degrees (6 s), 2,001 segments (9 s) and 5,000 stations
   (1 s). Models that would use up the memory weren't tried.
 - **Trimming** for 15 arcs, each from three or four starts.
+
+## 2027-01-09, at 68faa1d
+
+One more bug was found, in the physics. The code hasn't changed since the review above, so its two
+bugs are still open.
+
+That review's solver and the tests' both take a wire for a line. So this one gave the printed cutting
+lists to a solver that finds the current over the metal's whole surface, which was written for the
+review and isn't committed. It stands a square tube in for each round one, with a side of 0.847
+diameters. For the trimmed examples it agrees with the program to 0.02 in SWR.
+
+### Bugs
+
+**3. A Yagi's metal boom is accepted and changes no figure, so `trim` says that goals are met when
+they aren't.** README.md says to describe a metal boom as wires. Here the reflector and the director
+pass through one of 25 mm, and the fed rod sits above it:
+
+    band 450 to 456 MHz
+    dimension reflector 330 from 290 to 360
+    dimension driven    305 from 270 to 340
+    dimension director  280 from 250 to 320
+    point f1 at 0, -driven/2, 20
+    point f2 at 0,  driven/2, 20
+    point r1 at -160, -reflector/2, 0
+    point r  at -160, 0, 0
+    point r2 at -160,  reflector/2, 0
+    point d1 at 120, -director/2, 0
+    point d  at 120, 0, 0
+    point d2 at 120,  director/2, 0
+    wire driven from f1 to f2 diameter 6
+    wire ra from r to r1 diameter 6
+    wire rb from r to r2 diameter 6
+    wire da from d to d1 diameter 6
+    wire db from d to d2 diameter 6
+    wire boom from r to d diameter 25
+    feed driven
+    reject paging from 150 to 230 degrees by 18 dB
+
+- *Seen:* `trim` cuts 318.9, 304.5 and 270.5 mm, exits with 0, and prints `paging: 18.0 dB at 180
+  degrees and 456.000 MHz, which meets the goal of 18.` Without the `wire boom` line, the lengths,
+  the patterns and the mismatch table are the same to the last digit.
+- *Right:* about 12.7 dB, at 450 MHz, which misses. Rods that pass through a boom act shorter, as the
+  boom corrections in Yagi handbooks allow for. The surface solver gives 12.6 or 12.7 with patches of
+  10, 6 or 4 mm, and 18.0 without the boom. NOTES.md's rules 6 and 8 rule out what's printed, and
+  nothing warns that a described boom is left out. A refusal or a warning would also be honest.
+- *The match is wrong too,* and so is the example Yagi on such a boom. Each of these is a trimmed
+  design that's said to meet its goal, and the last two columns are the surface solver's:
+
+| Antenna | Told | It has | With no boom |
+|-|-|-|-|
+| The one above, with the rods at -180 and 180, and no arc | SWR 1.50 | 2.13 | 1.51 |
+| The one above, on a 12 mm boom | 18.0 dB | 16.6 | 18.0 |
+| The one above, with the boom's axis at z = -17, touching no rod | 18.0 dB | 15.8 | 18.0 |
+| examples/yagi.txt, mounted as the one above | SWR 1.50 | 1.69 | 1.51 |
+| The same, with README.md's first `reject paging` line | 18.0 dB | 15.9 | 18.0 |
+
+### For the owner to decide
+
+- **The example quad can miss its goal from a start in its own ranges, with no arc.** Start
+  examples/quad.txt at 190, 210 and 80. `trim` exits with 4, at an SWR of 2.13 and 4.01 dBi, even if
+  the goal is eased to 2. From the file's own start it finds 1.30 and 7.83. Two of 60 random starts
+  failed so, and 11 of 100 on a grid of the longer loops. One search is what the owner chose, but
+  NOTES.md only warns of very wide ranges with a tight goal, and README.md says that with "the
+  example's ranges, any start that was tried ends at the same gain". That held for the Yagi, in 36
+  more starts.
+- **A common mast can't be described in the quad's band, and the refusal doesn't say so.** At 456 MHz
+  no count of segments suits a tube over 32.8 mm. For 300 mm of a 38 mm mast, 4 segments are "too
+  long" and 5 are "too short". The way out that's left is to omit the mast, or to make it thinner.
+- **Wires closer than three diameters can be told a match that they miss.** README.md warns of this,
+  but the report doesn't. A J-pole of 12 mm tubes that are 18 mm apart was told 1.39, and has about
+  1.58. Square tubes are a rougher stand-in at that distance. At 25 and 40 mm the two agree to 3%.
+
+### What was tried
+
+- **Joints between thick and thin wires,** in line or at right angles: 1 and 2 mm leads between
+  tubes of up to 25 mm, rods that step from 25 mm to 2, ground planes on masts, a J-pole and a
+  T-match. In the worst SWR they agreed to 4%. So did a folded dipole, a sleeved one, and one beside
+  a mast. A ground plane at 450 MHz was told 1.20, for 1.31. Slanted joints remain unchecked.
+- **The gaps that README.md names.** With solid ends on 6 mm rods, four trimmed Yagis were within
+  0.02 of the SWR that they were told. A feed gap of 10 mm moved a matched antenna's worst SWR by
+  0.06 at most.
+- **The same antenna, written differently:** ten antennas, 400 times in all, scaled, moved, mirrored
+  and aimed at random, with their lines shuffled and wires reversed. The figures stayed the same.
+- **Files:** links, a broken link, a loop of links, a folder, a pipe, and names that aren't UTF-8.
+- **Size:** a dipole that's trimmed from 0 to 10,000 mm takes 11 s at 450 MHz. 99,999 segments exit
+  with 102 after 26 s. Models that would nearly fit in the memory weren't tried.
