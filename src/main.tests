@@ -639,3 +639,11 @@ test "a frequency so low that the solver overflows is refused" with scenarios {
       == failure(1, "low: at 1e-300 MHz, the antenna radiates too little to be solved")
   })
 }
+
+test "a cable of next to no ohms is refused, with its line" with scenarios {
+  with_tool(() => {
+    write_file("cable", long_dipole.replace("cable 75", "cable 1e-320"))
+    expect run_command("{each("solve", "trim")} cable")
+      == failure(1, "cable: line 2: a cable's impedance has to be at least 0.001 ohms")
+  })
+}
