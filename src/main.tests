@@ -647,3 +647,32 @@ test "a cable of next to no ohms is refused, with its line" with scenarios {
       == failure(1, "cable: line 2: a cable's impedance has to be at least 0.001 ohms")
   })
 }
+
+// From the least float above 0 to the most that a description may give.
+const extremes: List<Text> = ["5e-324", "1e-310", "1e-300", "1e-150", "1e-20", "0.001", "1", "1e9"]
+
+test "whatever the size of its numbers, a model is refused or gets finite figures" {
+  var numbers: List<Text> = ["160", "75", "1.5", "440", "6", "300", "18", "152.6"]
+  numbers[each(0..numbers.size)] = each(extremes)
+  [low, ohms, swr, arm, diameter, gap, level, station] = numbers else panic("there are eight")
+  text = """
+    band {low} to 163 MHz checks 2
+    cable {ohms} ohms
+    goal swr {swr}
+    point a at 0, -{arm}, 0
+    point b at 0, {arm}, 0
+    point c at -{gap}, -470, 0
+    point d at -{gap}, 470, 0
+    wire rod from a to b diameter {diameter}
+    wire reflector from c to d diameter 6 segments 6
+    feed rod
+    reject paging from 90 to 90 degrees by {level} dB at {station} MHz
+    """
+  printed = report_on(text) catch _ { return }
+  expect not printed.contains("Infinity") and not printed.contains("NaN")
+}
+
+fn report_on(text: Str) -> Text {
+  described = parser.parse(text)
+  report.on_design(described, design.assess(described, described.values()), true)
+}

@@ -16,7 +16,7 @@ pub data Reading {
   forward_gain: F64,
   backward_gain: F64,
   rejections: List<Decibels>,  // One for each unwanted direction.
-} where swr > 0.0 and forward_gain * delivered >= 0.0
+} where 0.0 < swr < F64.infinity() and forward_gain * delivered >= 0.0
 
 // The forward gain that reaches the cable.
 pub fn Reading.net_gain(self) -> F64 { @forward_gain * @delivered }
