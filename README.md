@@ -35,7 +35,7 @@ Lengths are in millimeters. Forward is +x, left is +y and up is +z. Lines may co
 | Line | Meaning |
 |-|-|
 | `band LOW to HIGH MHz [checks COUNT]` | Required. It's checked at 9 evenly spaced frequencies, or COUNT. |
-| `cable IMPEDANCE ohms` | 50 if it's left out. |
+| `cable IMPEDANCE ohms` | At least 0.001, and 50 if it's left out. |
 | `goal swr RATIO` | 1.5 if it's left out. |
 | `dimension NAME LENGTH [from LOW to HIGH]` | A length or a spacing. Trimming adjusts those with a range. |
 | `point NAME at X, Y, Z` | Each is a sum of numbers and multiples of dimensions, as in `gap + 0.7 * arm - 5`. |
@@ -202,4 +202,5 @@ The rules:
 ## What's checked as it runs
 
 The solver isn't run above the highest frequency that the segments were checked for, and no reading
-has an SWR or a forward gain that isn't a number. Either would stop the program with 101.
+has an SWR that isn't finite, or a forward gain that isn't a number. Either would stop the program
+with 101.

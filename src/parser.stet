@@ -10,6 +10,7 @@ const default_cable_ohms = 50.0
 const default_swr_goal = 1.5
 const default_aim = 0
 const min_diameter = 0.001
+const min_cable_ohms = 0.001
 
 table Keyword | usage: Str {
   band        | "band LOW to HIGH MHz [checks COUNT]"
@@ -160,7 +161,10 @@ fn Statement.band(self) -> Band {
 fn Statement.cable_ohms(self) -> F64 {
   [word, "ohms"] = @words else fail @misworded()
   ohms = @number(word)
-  if ohms <= 0.0 { fail @mistake("a cable's impedance has to be above 0 ohms") }
+  if ohms < min_cable_ohms {
+    fail @mistake("a cable's impedance has to be at least {min_cable_ohms} ohms")
+  }
+
   ohms
 }
 

@@ -72,8 +72,11 @@ test "a number outside its range is refused" {
     == "line 6: a diameter has to be at least 0.001 mm"
   expect mistake_with("diameter 6", "diameter 6 segments 0")
     == "line 6: `0` isn't a whole number from 1 to 100000"
-  expect mistake_in("cable 0 ohms\n{dipole}")
-    == "line 1: a cable's impedance has to be above 0 ohms"
+  for ohms in ["-50", "0", "0.000999"] {
+    expect mistake_in("cable {ohms} ohms\n{dipole}")
+      == "line 1: a cable's impedance has to be at least 0.001 ohms"
+  }
+
   expect mistake_in("goal swr 0.9\n{dipole}") == "line 1: an SWR can't be below 1"
 }
 
@@ -102,6 +105,7 @@ test "the ends of each number's range are allowed" {
   described = parse("goal swr 1\n" + dipole.replace("diameter 6", "diameter 0.001 segments 100000"))
   expect described.swr_goal == 1.0
   expect described.wires[0].diameter == 0.001 and described.wires[0].segments == 100_000
+  expect parse("cable 0.001 ohms\n{dipole}").cable_ohms == 0.001
 }
 
 test "a line that stops short is refused" {
