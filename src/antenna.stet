@@ -365,14 +365,17 @@ pub spec fn Antenna.has_clear_feed(self, margin: F64) -> Bool {
   }
 }
 
+pub fn Rod.ends(self) -> [Position; 2] {
+  [@segments[0].start.position, @segments[@segments.size - 1].end.position]
+}
+
 // Rounding may leave a point that's exactly on a rod's surface this far outside it.
 const surface_rounding = 1e-6
 
 fn Rod.encloses(self, point: Position) -> Bool {
   claim if result { not @is_clear_of(point, 1e-6) } else { @is_clear_of(point, 0.0) }
 
-  ends = [@segments[0].start.position, @segments[@segments.size - 1].end.position]
-  not (clearance.distance_to_axis(point, ends) > @diameter / 2.0 + surface_rounding)
+  not (clearance.distance_to_axis(point, @ends()) > @diameter / 2.0 + surface_rounding)
 }
 
 pub fn Antenna.check_feed(self, wires: [Wire]) {

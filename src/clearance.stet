@@ -12,7 +12,7 @@ pub fn distance_to_axis(point: Position, ends: [Position; 2]) -> F64 {
 }
 
 // Two axes are nearest either at an end of one, or where their lines are.
-fn distance_between(a: [Position; 2], b: [Position; 2]) -> F64 {
+pub fn distance_between(a: [Position; 2], b: [Position; 2]) -> F64 {
   at_ends = min(
     min(distance_to_axis(a[0], b), distance_to_axis(a[1], b)),
     min(distance_to_axis(b[0], a), distance_to_axis(b[1], a)),

@@ -1,6 +1,7 @@
 // The sections of the printed report. Each is a heading and some lines, and ends with a newline.
 import unicode
 import ./antenna { Antenna }
+import ./boom
 import ./complex { Complex }
 import ./description { Arc, Decibels, Description, Position }
 import ./design { Design }
@@ -282,6 +283,9 @@ pub fn missed_goals(described: Description, best: Design) -> Text? {
   "the best design that was found has too little rejection of {names.join(", ")}"
 }
 
+const boom_warning =
+  "These figures leave out a boom's effect, so a goal that they meet may be missed.\n"
+
 // All the sections that are about one design.
 pub fn on_design(described: Description, shown: Design, lists_currents: Bool) -> Text {
   proved require shown.follows(described)
@@ -291,6 +295,13 @@ pub fn on_design(described: Description, shown: Design, lists_currents: Bool) ->
     result.ends_with(
       arc_rejections(described, shown.rejections) + "\n" + mismatch(described, shown.swept)
     )
+  }
+
+  // There are never figures for a rod on or near a thicker one without the warning.
+  claim every rod in shown.built.rods {
+    every other in shown.built.rods {
+      if succeeds and boom.is_near(rod, other) { result.ends_with(boom_warning) }
+    }
   }
 
   mid_band = moments.Model.new(shown.built).solve(described.band.middle())
