@@ -21,6 +21,9 @@
    the design or the trimmer found it.
 8. I'm told that an arc meets its goal only if the antenna in the cutting list meets it at every
    whole degree of the arc: at its own frequency if it has one, or else at every frequency checked.
+9. I never get figures for a rod on or near a thicker boom without the caution, whether I described
+   the design or the trimmer found it. A boom's effect is left out of the figures and verdicts in
+   rules 6 and 8.
 
 ## Other rules
 - Designs rank by match, then rejection, then gain. One that misses the SWR goal is judged by its
@@ -46,8 +49,11 @@
   is tight.
 - A segment may be at most a tenth of the wavelength, at the top of the band and at each arc's own
   frequency, and must be at least twice its diameter.
-- The antenna is in free space, with no mast or boom unless they're described as wires, and its
-  metal has no resistance.
+- The antenna is in free space, with no mast unless it's described as wires, and its metal has no
+  resistance.
+- The caution names the first wire in the description's order that's on or near a thicker one, and
+  then the first such thicker one. The angle is between their lines, so wires joined at 135 degrees
+  lie at 45. Exactly at a limit, either answer may be given. A mast counts as a boom does.
 - Wires that run close together are accepted until they touch, and trimming may move them there.
 - Ends count as rounded for touching, so two 12 mm tubes with a 10 mm feed wire between them are
   refused. One fed rod describes the same dipole.

@@ -48,8 +48,22 @@ A model is refused if a segment is longer than a tenth of the shortest wavelengt
 an arc's own frequency, or shorter than twice its diameter, if wires touch anywhere but at a joint,
 or if the middle of the feed segment is inside another wire.
 
-The model is bare, lossless metal in free space, with a balanced feed. Describe a metal boom or mast
-as wires, keep the antenna clear of the ground, and use a balun.
+The model is bare, lossless metal in free space, with a balanced feed. Describe a metal mast as
+wires, keep the antenna clear of the ground, and use a balun.
+
+**Use a boom that isn't metal, or stand the rods clear of it,** by more than two of its diameters,
+axis to axis. The figures leave out a boom's effect, even if you describe it: one 450 MHz Yagi on a
+25 mm boom is told 18.0 dB of rejection, and has about 12. With the boom's axis 25 mm below the
+reflector's it has 17.1, and at 50 mm, 17.9.
+
+Do describe a metal boom as wires, so that you can be cautioned. If a wire in the cutting list lies
+at more than 60 degrees to a thicker one, and their axes come within two of the thicker's diameters,
+joined or not, either command's report ends with a line such as this:
+
+    Caution: wire driven is on or near the thicker wire boom. These figures leave out a boom's effect, so a goal that they meet may be missed.
+
+It changes no figure and no exit code, and trimming doesn't steer away from it. **A boom that's no
+thicker than the rods gets no caution,** though its effect is left out too.
 
 The figures are for rods that end as **open, thin-walled tubes, cut square** to the listed length.
 A solid rod, or a tube with a metal cap, acts a little longer. Ends count as rounded only in the
@@ -163,6 +177,9 @@ The rules:
   when that's enough. An arc with its own frequency is judged there, with your cable, against the
   report's least forward gain. Any other is judged at every frequency checked. Turning a bearing
   into a direction, and the formula for rejection, are only tested.
+- **Booms.** A report ends with the caution just when one of its antenna's wires is on or near a
+  thicker one. Judging a pair by its thickness, angle and distance is only tested, and so are the
+  names in the line.
 - **Trimming.** `solve` reports on your own dimensions, and `trim` on some within your ranges. If
   your design misses the SWR goal, the trimmed one's SWR is no worse. If yours meets it, so does the
   trimmed one. Then the most by which any arc misses its goal doesn't grow, and you only lose gain

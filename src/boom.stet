@@ -17,3 +17,28 @@ pub fn is_near(rod: Rod, boom: Rod) -> Bool {
   cosine.abs() < crosswise_cosine
     and clearance.distance_between(a, b) <= reach_in_diameters * boom.diameter
 }
+
+// Returns the indexes of the first rod that's near a boom, and of the first boom that it's near.
+pub fn first_pair(rods: [Rod]) -> (Size, Size)? {
+  claim if result is none {
+    every rod in rods {
+      every other in rods { not is_near(rod, other) }
+    }
+  }
+
+  claim if result is some((rod, boom)) {
+    rod < rods.size
+      and boom < rods.size
+      and is_near(rods[rod], rods[boom])
+      and every other in rods[..boom] { not is_near(rods[rod], other) }
+      and every earlier in rods[..rod] {
+        every other in rods { not is_near(earlier, other) }
+      }
+  }
+
+  for at, rod in rods {
+    if rods.find_where(other => is_near(rod, other)) is some(boom) { return (at, boom) }
+  }
+
+  none
+}

@@ -286,15 +286,24 @@ pub fn missed_goals(described: Description, best: Design) -> Text? {
 const boom_warning =
   "These figures leave out a boom's effect, so a goal that they meet may be missed.\n"
 
+// Returns the line that ends the report if a rod is on or near a boom, or else no text.
+fn caution(described: Description, built: Antenna) -> Text {
+  claim (result == "") == (boom.first_pair(built.rods) is none)
+
+  (rod, thicker) = boom.first_pair(built.rods) else return ""
+  "Caution: wire {described.wires[rod].name} is on or near "
+    + "the thicker wire {described.wires[thicker].name}. {boom_warning}"
+}
+
 // All the sections that are about one design.
 pub fn on_design(described: Description, shown: Design, lists_currents: Bool) -> Text {
   proved require shown.follows(described)
   claim if succeeds { result.starts_with(cutting_list(described, shown.built)) }
-  claim if succeeds { result.ends_with(mismatch(described, shown.swept)) }
+
+  spec ending = mismatch(described, shown.swept) + caution(described, shown.built)
+  claim if succeeds { result.ends_with(ending) }
   claim if succeeds and not described.arcs.is_empty() {
-    result.ends_with(
-      arc_rejections(described, shown.rejections) + "\n" + mismatch(described, shown.swept)
-    )
+    result.ends_with(arc_rejections(described, shown.rejections) + "\n" + ending)
   }
 
   // There are never figures for a rod on or near a thicker one without the warning.
@@ -310,7 +319,7 @@ pub fn on_design(described: Description, shown: Design, lists_currents: Bool) ->
   sections.push(patterns(mid_band))
   if not described.arcs.is_empty() { sections.push(arc_rejections(described, shown.rejections)) }
   sections.push(mismatch(described, shown.swept))
-  sections.join("\n")
+  sections.join("\n") + caution(described, shown.built)
 }
 
 expect fixed(-0.004, 2) == "0.00" and fixed(-0.006, 2) == "-0.01" and fixed(-10.0, 1) == "-10.0"
