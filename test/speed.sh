@@ -40,3 +40,28 @@ long_yagi '855 from 853 to 857' > named.txt
 took=$(work_of "$PROGRAM" trim named.txt)
 expect_about 'trimming 41 lengths' "$took" "$fair"
 grep -q '^L1 (mm)  *855  *853  at the end of its range' report
+
+# Two ranges, of five lengths each.
+solve_each_pair() {
+  for tenths in $(seq 8530 8534); do
+    for back in 929.8 929.9 930 930.1 930.2; do
+      long_yagi "${tenths}e-1" | sed "s/L0 930/L0 $back/" > one.txt
+      "$PROGRAM" solve one.txt
+    done
+  done
+}
+
+fair=$(work_of solve_each_pair)
+long_yagi '853.2 from 853 to 853.4' | sed 's/L0 930/& from 929.8 to 930.2/' > named.txt
+took=$(work_of "$PROGRAM" trim named.txt)
+expect_about 'trimming 25 pairs of lengths' "$took" "$fair"
+
+# Wide ranges, beside thousands of dimensions that are fixed or that move no wire.
+sed 's/^band .*/& checks 2/' "$(dirname "$0")/../examples/yagi.txt" > yagi.txt
+fair=$(work_of "$PROGRAM" trim yagi.txt)
+grep -qF 'after the loss: 8.72 dBi' report
+seq 2000 | sed 's/.*/dimension fixed& &/' >> yagi.txt
+seq 2000 | sed 's/.*/dimension spare& 5 from 0 to 90/' >> yagi.txt
+took=$(work_of "$PROGRAM" trim yagi.txt)
+expect_about 'trimming beside 4,000 other dimensions' "$took" "$fair"
+grep -qF 'after the loss: 8.72 dBi' report
