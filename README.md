@@ -13,7 +13,8 @@ and the mismatch at each frequency checked.
 Trimming first brings the worst SWR down to your goal, then keeps out any directions that you name,
 and then seeks the most forward gain that's left. On four cores, that takes about 4 seconds for a
 Yagi of three elements, 30 for six, and 3 minutes for ten. Solving 3,000 segments at nine
-frequencies takes 70 seconds and 560 MB.
+frequencies takes 70 seconds and 560 MB. Fixed dimensions add no time to speak of, and no design is
+solved twice, so a range of few lengths takes about as long as solving each.
 
 It exits with 1 if the model is refused, 2 for a wrong command or an unreadable file, 3 if output
 was lost, 4 if `trim` printed its best design but that misses any goal, 102 if memory ran out, and

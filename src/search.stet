@@ -11,6 +11,8 @@ const crossover = 0.9
 
 pub data Range { start: F64, low: F64, high: F64 }
 
+pub fn Range.is_fixed(self) -> Bool { @low == @high }
+
 // The lower `shortfall` is cheaper, whatever the `amount`, which only decides between equal ones.
 pub data Cost { shortfall: F64 = 0.0, amount: F64 }
 
@@ -34,7 +36,7 @@ pub fn Search.is_done(self) -> Bool { @stalled_for >= patience }
 
 // Returns the start, and then points that stray further and further from it, up to the whole box.
 fn Search.first_points(edit self) -> List<List<F64>> {
-  count = 12 + 4 * @ranges.size
+  count = 12 + 4 * @ranges.count(range => not range.is_fixed())
   var points = List<List<F64>>()
   for at in 0..count {
     reach = F64(at) / F64(count - 1)

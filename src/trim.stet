@@ -53,6 +53,19 @@ fn as_cut(length: F64, range: Range) -> F64 {
   if rounded > range.high { range.high } else if rounded >= range.low { rounded } else { range.low }
 }
 
+// The bits of the lengths that aren't fixed, as they're cut. Proposals that share them are one
+// design.
+type Cut = List<u64>
+
+fn cut_of(proposal: [F64], ranges: [Range]) -> Cut {
+  var cut = Cut()
+  for at, range in ranges {
+    if not range.is_fixed() { cut.push(as_cut(proposal[at], range).bits()) }
+  }
+
+  cut
+}
+
 pub spec fn is_in_range(values: [F64], dimensions: [Dimension]) -> Bool {
   values.size == dimensions.size
     and every at, dimension in dimensions { dimension.low <= values[at] <= dimension.high }
@@ -103,6 +116,43 @@ fn keep_best(edit best: Design, outcomes: [Design?], swr_goal: F64) {
   }
 }
 
+// The best design so far, and the cost of every one that has been tried.
+type Progress { best: Design, costs: Map<Cut, Cost> = Map() }
+
+// Whether the design is no worse than the start, and keeps each rule that the start does.
+spec fn may_replace(best: Design, start: Design, described: Description) -> Bool {
+  is_no_worse(best, start, described.swr_goal)
+    and (not start.follows(described) or best.follows(described))
+    and (not is_in_range(start.values, described.dimensions)
+      or is_in_range(best.values, described.dimensions))
+}
+
+// Returns each proposal's cost, and only solves the designs that haven't been tried.
+fn Progress.try_all(
+  edit self,
+  described: Description,
+  ranges: [Range],
+  proposals: [List<F64>],
+) -> List<Cost> {
+  proved require lie_within(ranges, described.dimensions)
+  claim may_replace(@best, old @best, described)
+
+  cuts = proposals.map(proposal => cut_of(proposal, ranges))
+  var untried = Map<Cut, Size>()
+  for at, cut in cuts {
+    if not @costs.has(cut) { untried[cut] = at }
+  }
+
+  goal = described.swr_goal
+  outcomes = parallel.map(untried.values(), at => try_proposal(described, ranges, proposals[at]))
+  keep_best(edit @best, outcomes, goal)
+  for at, cut in untried.keys() {
+    @costs[cut] = outcomes[at].map(tried => cost(tried, goal)) else search.ruled_out
+  }
+
+  cuts.map(cut => @costs.get(cut) else panic("each one has been tried"))
+}
+
 pub fn improve(described: Description, start: Design) -> Design {
   claim if succeeds { is_no_worse(result, start, described.swr_goal) }
   claim if succeeds and is_in_range(start.values, described.dimensions) {
@@ -112,25 +162,17 @@ pub fn improve(described: Description, start: Design) -> Design {
   claim if succeeds and start.follows(described) { result.follows(described) }
 
   ranges = List.filled_by(described.dimensions.size, index => search_range(described, index))
-  if ranges.all(range => range.low == range.high) { fail NothingToTrim {} }
+  if ranges.all(range => range.is_fixed()) { fail NothingToTrim {} }
 
   // Saying this once spares the prover a long search.
   prove lie_within(ranges, described.dimensions)
-  goal = described.swr_goal
-  var best = start, seeker = Search.new(ranges)
+  var progress = Progress { best: start }, seeker = Search.new(ranges)
   while not seeker.is_done() {
-    invariant if start.follows(described) { best.follows(described) }
-    invariant is_no_worse(best, start, goal)
-    invariant if is_in_range(start.values, described.dimensions) {
-      is_in_range(best.values, described.dimensions)
-    }
+    invariant may_replace(progress.best, start, described)
 
     proposals = seeker.propose()
-    outcomes = parallel.map(proposals, proposal => try_proposal(described, ranges, proposal))
-    keep_best(edit best, outcomes, goal)
-    costs = outcomes.map(outcome => outcome.map(tried => cost(tried, goal)) else search.ruled_out)
-    seeker.learn(proposals, costs)
+    seeker.learn(proposals, progress.try_all(described, ranges, proposals))
   }
 
-  best
+  progress.best
 }
