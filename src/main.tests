@@ -798,3 +798,40 @@ test "trim's caution is for the design that it found, and not for my own" with s
     expect trimmed.exit_code == 0 and trimmed.stderr == ""
   })
 }
+
+fn advice(arc: Str, megahertz: Str) -> Text {
+  "antenna: some dimensions were passed over, as their segments are too long for the arc {arc} "
+    + "at {megahertz} MHz: give the wires more `segments`\n"
+}
+
+// It matches best at about 880 mm. Every arc off its tip is met with ease.
+fn level_rod(range: Str, count: Int) -> Text {
+  """
+    band 160 to 163 MHz checks 2
+    cable 75 ohms
+    dimension span {range}
+    point left at 0, span/2, 0
+    point right at 0, -span/2, 0
+    wire rod from left to right diameter 6 segments {count}
+    feed rod
+
+    """
+}
+
+test "trim advises more segments if an arc's frequency holds it back, and says the rest as ever"
+    with scenarios {
+  with_tool(() => {
+    missed = "antenna: no design was found that meets the SWR goal\n"
+    (count, megahertz, exit_code, stderr) = each(
+      (7, "243", 0, advice("tv", "243")),
+      (7, "255", 4, missed + advice("tv", "255")),
+      (9, "255", 0, ""),
+    )
+    arc = "reject tv from 90 to 90 degrees by 10 dB at {megahertz} MHz"
+    write_file("rod", level_rod("810 from 800 to 1000", count) + arc)
+    result = run_command("trim rod")
+    expect result.exit_code == u8(exit_code) and result.stderr == stderr
+    expect not result.stdout.contains("passed over")
+    expect run_command("solve rod").stderr == ""
+  })
+}

@@ -36,3 +36,17 @@ trim_for 'aim 150 degrees
 reject paging from 300 to 20 degrees by 18 dB at 152.6 MHz' 0
 expect_row 'Rejection of paging (dB)' 12.3 18
 expect_row 'Least forward gain (dBi)' 7.47 7.9
+test ! -s errors
+
+# One at over four times the band, where the usual segments only do for the shorter rods.
+sed 's/^band .*/& checks 3/; s/ 940 from/ 920 from/; s/ 820 from/ 830 from/' "$examples/yagi.txt" > tv.txt
+echo 'reject tv from 180 to 180 degrees by 10 dB at 670 MHz' >> tv.txt
+"$PROGRAM" trim tv.txt > report 2> errors
+expect_row 'Least forward gain (dBi)' 7.09 7.96
+grep -q 'arc tv at 670 MHz: give the wires more `segments`$' errors
+
+# The advice works.
+sed 's/diameter 6/& segments 25/' tv.txt > finer.txt
+"$PROGRAM" trim finer.txt > report 2> errors
+grep -qF 'after the loss: 8.72 dBi' report
+test ! -s errors
