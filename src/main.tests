@@ -835,3 +835,36 @@ test "trim advises more segments if an arc's frequency holds it back, and says t
     expect run_command("solve rod").stderr == ""
   })
 }
+
+fn trimmed_span(printed: Str) -> Text {
+  copy (printed.lines()[2].words().get(3) else panic("the first row has a length after"))
+}
+
+test "an easy arc only changes what trim finds if there's advice, which is only given with cause" (
+  seed: u8,
+) with scenarios {
+  with_tool(() => {
+    var rng = random.new(seed)
+    (count, high) = (5 + 2 * rng.below(2), 810 + rng.below(600))
+    rod = level_rod("800 from 700 to {high}", count) + "goal swr {1 + rng.below(2)}\n"
+
+    // The longest rod that the segments allow is from 801 to 1,400 mm at the higher arc.
+    longest = 801.0 + 599.0 * rng.float()
+    megahertz = 29_979.2458 * F64(count) / longest
+    var arcs: List<Text> = [
+      "reject low from 90 to 90 degrees by 1 dB at {megahertz / 2.0} MHz",
+      "reject top from 270 to 270 degrees by 1 dB at {megahertz} MHz",
+      "reject band from 90 to 90 degrees by 1 dB",
+    ]
+    rng.shuffle(edit arcs)
+    write_file("plain", rod)
+    write_file("arcs", rod + arcs.join("\n"))
+    (plain, result) = (run_command("trim plain"), run_command("trim arcs"))
+    if result.stderr.ends_with(advice("top", "{megahertz}")) {
+      expect longest < F64(high) and megahertz > 163.0
+    } else {
+      expect trimmed_span(result.stdout) == trimmed_span(plain.stdout)
+      expect result.stderr == plain.stderr
+    }
+  })
+}
