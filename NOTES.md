@@ -1,11 +1,10 @@
 # Notes
 
 ## Open questions
-- Should an arc's own frequency be accepted however far above the band it is? For now rule 3 comes
-  first, and a model whose segments are too long there is refused. With the usual counts, that's
-  from about four times the top of the band, and giving the wires more `segments` mends it. They
-  aren't divided more finely for you, since that would either change the band's figures, or judge
-  the arc by other segments and another feed gap than the cutting list's.
+- Should `trim` also search again when it meets the SWR goal, but at a poor design? A reflector that
+  starts 150 mm in front of its dipole, with a range from -300 to 300 and no other dimension, is left
+  in front at -3.70 dBi, where 4.94 can be had behind. For now it is, since a description that none
+  of the reported faults touches has to keep its report.
 
 ## Rules that must always hold
 1. My cable feeds exactly one segment, and it's the one that I named.
@@ -48,7 +47,8 @@
 - Trimming makes one search, which may end at a poor design if the ranges are very wide and the goal
   is tight.
 - A segment may be at most a tenth of the wavelength, at the top of the band and at each arc's own
-  frequency, and must be at least twice its diameter.
+  frequency, and must be at least twice its diameter. A described model that's too coarse for an arc
+  is refused, and isn't divided more finely for you.
 - The antenna is in free space, with no mast unless it's described as wires, and its metal has no
   resistance.
 - The caution names the first wire in the description's order that's on or near a thicker one, and
@@ -86,6 +86,8 @@
   described. The same description always gives the same result.
 - `trim` refuses a description whose own model is refused, or in which no dimension with a range
   moves a wire. It passes over any other dimensions that give a refused model.
+- The advice for more `segments` names the first arc at the highest frequency, and comes after any
+  other message. Dimensions whose wires touch, or whose segments don't suit the band, don't bring it.
 - An antenna whose feed resistance in the band is under a millionth of an ohm is refused, as
   rounding would spoil its figures. So are a diameter under 0.001 mm, and a number or coordinate
   over a billion.

@@ -117,6 +117,11 @@ say in a design's worst SWR, its least forward gain or any other arc. But the se
 short enough for it, and the usual counts only reach about four times the top of the band. Above
 that, give the wires more `segments`: the example Yagi needs 31 on each for 929 MHz.
 
+Near that limit, your own dimensions may be accepted while longer ones in your ranges aren't. `trim`
+passes over those, which can cost gain or the match. If it does, it ends with a line on standard
+error that names the arc and advises more `segments`. That changes neither the report nor the exit
+code.
+
 ## How far to trust the figures
 
 - **Surroundings can fill in a deep null.** A mast, the cable, the ground or a building can reflect
@@ -213,9 +218,8 @@ The rules:
   described again from just its cutting list has to give the same impedance and gain, to one part in
   10,000, at wavelengths from 10 mm to 10 m.
 - That trimming finds a good design. It's a search, which may miss the best one, and the rule above
-  would hold even if it changed nothing. It passes over dimensions that give a refused model,
-  without saying so. That can cost gain or the match if an arc's own frequency is nearly too high
-  for the segments, so give the wires more `segments` then.
+  would hold even if it changed nothing. It passes over dimensions that give a refused model.
+- That `trim` advises more `segments` just when it passed over some for an arc's own frequency.
 
 ## What's checked as it runs
 

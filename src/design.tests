@@ -243,7 +243,7 @@ test "a Yagi's worst SWR is within 10% of the second solver's, in long segments 
 test "a trimmed Yagi's worst SWR is within 10% of the second solver's" {
   set_time_limit(120s)
   described = drawn_yagi(each(4, 13, 15), "")
-  expect_true_match(described, trim.improve(described, assess(described, described.values())))
+  expect_true_match(described, trim.improve(described, assess(described, described.values())).best)
 }
 
 const packed_uhf = [

@@ -27,8 +27,13 @@ table Exit    | code: u8 {
   goal_missed | 4
 }
 
-// Returns the output, and a message if a trimmed design misses a goal.
-fn run(options: Options, text: Str) -> (Text, Text?) {
+type Answer {
+  output: Text,
+  missed: Text? = none,  // A message, if a trimmed design misses a goal.
+  advice: Text? = none,  // Another, if more segments would give trimming more choice.
+}
+
+fn run(options: Options, text: Str) -> Answer {
   // The report is on the description that was read, with every dimension in its range.
   claim before report.on_design(described, shown, _) {
     identical(described, parser.parse(text))
@@ -49,25 +54,40 @@ fn run(options: Options, text: Str) -> (Text, Text?) {
     any report.on_design(described, shown, _) returned printed {
       is_met = shown.swept.readings.all(reading => reading.swr <= described.swr_goal)
         and every at, arc in described.arcs { shown.rejections[at].level >= arc.needed }
-      result.0.ends_with(printed) and (result.1 is none) == (is_met or options.command is :solve(_))
+      result.output.ends_with(printed)
+        and (result.missed is none) == (is_met or options.command is :solve(_))
     }
   }
 
   described = parser.parse(text)
   start = design.assess(described, described.values())
   match options.command {
-    :solve(_) => (report.on_design(described, start, options.currents), none)
+    :solve(_) => Answer { output: report.on_design(described, start, options.currents) }
     :trim(_) => {
-      best = trim.improve(described, start)
-      changes = report.trimming(described, start, best)
-      output = "{changes}\n{report.on_design(described, best, options.currents)}"
-      (output, report.missed_goals(described, best))
+      found = trim.improve(described, start)
+      changes = report.trimming(described, start, found.best)
+      Answer {
+        output: "{changes}\n{report.on_design(described, found.best, options.currents)}",
+        missed: report.missed_goals(described, found.best),
+        advice: found.too_coarse_at.map(megahertz => report.segment_advice(described, megahertz)),
+      }
     }
   }
 }
 
+fn tell(message: Str) { Log.line("antenna: {system.unquoted_line(message)}") }
+
 fn stop(exit: Exit, message: Str) -> u8 {
-  io.report(exit.code, "antenna: {system.unquoted_line(message)}")
+  tell(message)
+  exit.code
+}
+
+fn print(answer: Answer) -> u8 {
+  io.with_stdout(add => add(answer.output)) catch e {
+    return stop(:output_lost, "output was lost: {e}")
+  }
+
+  if answer.missed is some(message) { stop(:goal_missed, message) } else { Exit.done.code }
 }
 
 fn main() -> u8 {
@@ -78,7 +98,7 @@ fn main() -> u8 {
     if io.with_stdout failed _ {
       result == 3
     } else {
-      io.printed() == ran.0.bytes and result == if ran.1 is none { 0 } else { 4 }
+      io.printed() == ran.output.bytes and result == if ran.missed is none { 0 } else { 4 }
     }
   }
 
@@ -87,7 +107,8 @@ fn main() -> u8 {
   options = cli.read<Options>("antenna") catch e { return cli.report(e) }
   :solve(file) | :trim(file) = options.command
   text = io.read_text(file.path()) catch e { return stop(:unreadable, "{e}") }
-  (output, missed) = run(options, text) catch e { return stop(:refused, "{file.text()}: {e}") }
-  io.with_stdout(add => add(output)) catch e { return stop(:output_lost, "output was lost: {e}") }
-  if missed is some(message) { stop(:goal_missed, message) } else { Exit.done.code }
+  answer = run(options, text) catch e { return stop(:refused, "{file.text()}: {e}") }
+  code = print(answer)
+  if answer.advice is some(message) { tell(message) }
+  code
 }

@@ -283,6 +283,13 @@ pub fn missed_goals(described: Description, best: Design) -> Text? {
   "the best design that was found has too little rejection of {names.join(", ")}"
 }
 
+// Says what to do about dimensions that were passed over for the arcs at this frequency.
+pub fn segment_advice(described: Description, megahertz: F64) -> Text {
+  arc = described.arcs.first_where(arc => arc.megahertz == megahertz) else panic("an arc gave it")
+  "some dimensions were passed over, as their segments are too long for the arc {arc.name} "
+    + "at {megahertz} MHz: give the wires more `segments`"
+}
+
 const boom_warning =
   "These figures leave out a boom's effect, so a goal that they meet may be missed.\n"
 

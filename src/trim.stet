@@ -1,6 +1,7 @@
 // Adjusts the dimensions for the best design. The search only proposes them: each is laid out and
 // checked just as the engineer's own are, and is kept only if it does better.
 import parallel
+import ./antenna { Refusal }
 import ./description { Description, Dimension }
 import ./design { Design }
 import ./search { Cost, Range, Search }
@@ -90,34 +91,48 @@ pub spec fn is_no_worse(after: Design, before: Design, swr_goal: F64) -> Bool {
   }
 }
 
-// Returns none for dimensions whose model is refused, which the search steers away from.
-fn try_proposal(described: Description, ranges: [Range], proposal: [F64]) -> Design? {
-  claim if result is some(candidate) { candidate.follows(described) }
-  claim if result is some(candidate) and lie_within(ranges, described.dimensions) {
+// The search steers away from a model that's refused. One is `too_coarse` if its segments suit the
+// band, but are too long at an arc's own frequency.
+type Outcome = solved(Design) | too_coarse(megahertz: F64) | refused
+
+fn try_proposal(described: Description, ranges: [Range], proposal: [F64]) -> Outcome {
+  claim if result is :solved(candidate) { candidate.follows(described) }
+  claim if result is :solved(candidate) and lie_within(ranges, described.dimensions) {
     is_in_range(candidate.values, described.dimensions)
   }
 
   values = List.filled_by(ranges.size, at => as_cut(proposal[at], ranges[at]))
-  design.assess(described, values) catch _ { none }
+  candidate = design.assess(described, values) catch e {
+    return match e {
+      Refusal { fault: :too_long_for_arc(_, _, megahertz), .. } => :too_coarse(megahertz)
+      else => :refused
+    }
+  }
+
+  :solved(candidate)
 }
 
-fn keep_best(edit best: Design, outcomes: [Design?], swr_goal: F64) {
+fn keep_best(edit best: Design, outcomes: [Outcome], swr_goal: F64) {
   // No design that was tried is passed over for a worse one.
   claim is_no_worse(best, old best, swr_goal)
   claim every outcome in outcomes {
-    if outcome is some(candidate) { is_no_worse(best, candidate, swr_goal) }
+    if outcome is :solved(candidate) { is_no_worse(best, candidate, swr_goal) }
   }
 
-  claim identical(best, old best) or any outcome in outcomes { identical(outcome, some(best)) }
+  claim identical(best, old best) or any outcome in outcomes { identical(outcome, :solved(best)) }
 
   for outcome in outcomes {
-    candidate = outcome else continue
+    :solved(candidate) = outcome else continue
     if outranks(candidate, best, swr_goal) { best = candidate }
   }
 }
 
-// The best design so far, and the cost of every one that has been tried.
-type Progress { best: Design, costs: Map<Cut, Cost> = Map() }
+// What trimming has found.
+pub type Progress {
+  pub readonly best: Design,
+  pub readonly too_coarse_at: F64? = none,  // An arc's frequency that ruled out some dimensions.
+  costs: Map<Cut, Cost> = Map(),            // For every design that has been tried.
+}
 
 // Whether the design is no worse than the start, and keeps each rule that the start does.
 spec fn may_replace(best: Design, start: Design, described: Description) -> Bool {
@@ -147,19 +162,20 @@ fn Progress.try_all(
   outcomes = parallel.map(untried.values(), at => try_proposal(described, ranges, proposals[at]))
   keep_best(edit @best, outcomes, goal)
   for at, cut in untried.keys() {
-    @costs[cut] = outcomes[at].map(tried => cost(tried, goal)) else search.ruled_out
+    @costs[cut] = if outcomes[at] is :solved(tried) { cost(tried, goal) } else { search.ruled_out }
+    if outcomes[at] is :too_coarse(megahertz) { @too_coarse_at = megahertz }
   }
 
   cuts.map(cut => @costs.get(cut) else panic("each one has been tried"))
 }
 
-pub fn improve(described: Description, start: Design) -> Design {
-  claim if succeeds { is_no_worse(result, start, described.swr_goal) }
+pub fn improve(described: Description, start: Design) -> Progress {
+  claim if succeeds { is_no_worse(result.best, start, described.swr_goal) }
   claim if succeeds and is_in_range(start.values, described.dimensions) {
-    is_in_range(result.values, described.dimensions)
+    is_in_range(result.best.values, described.dimensions)
   }
 
-  claim if succeeds and start.follows(described) { result.follows(described) }
+  claim if succeeds and start.follows(described) { result.best.follows(described) }
 
   ranges = List.filled_by(described.dimensions.size, index => search_range(described, index))
   if ranges.all(range => range.is_fixed()) { fail NothingToTrim {} }
@@ -174,5 +190,5 @@ pub fn improve(described: Description, start: Design) -> Design {
     seeker.learn(proposals, progress.try_all(described, ranges, proposals))
   }
 
-  progress.best
+  progress
 }

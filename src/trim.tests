@@ -17,7 +17,7 @@ fn dipole(range: Str, options: Str) -> Text {
 
 fn trimmed(text: Str) -> Design {
   described = parser.parse(text)
-  improve(described, design.assess(described, described.values()))
+  improve(described, design.assess(described, described.values())).best
 }
 
 const coarse = "diameter 2 segments 7"
