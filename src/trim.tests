@@ -198,3 +198,24 @@ test "an arc that every design misses alike leaves the choice to gain" {
   best = trimmed(text + "reject back from 180 to 180 degrees by 10.1 dB")
   expect best.shortfall == 10.1 and best.values == trimmed(text).values
 }
+
+// The match gets better as the reflector moves away from the rod, to either side.
+fn sliding_reflector(range: Str, swr_goal: F64) -> Text {
+  dipole("470", coarse).replace("dimension span 470", "dimension x {range}").replace("span", "470")
+    + """
+      goal swr {swr_goal}
+      point a at x, -260, 0
+      point b at x, 260, 0
+      wire reflector from a to b {coarse}
+
+      """
+}
+
+test "a match that's missed from my start is found from the middle, unless that model is refused" {
+  text = sliding_reflector("150 from -300 to 200", 1.4)
+  expect trimmed(text).values == [-284.3]
+
+  // The reflector would touch this bar at -50, and nowhere else.
+  bar = "point c at -50, 250, -10\npoint d at -50, 250, 10\nwire bar from c to d diameter 2"
+  expect trimmed(text + bar).values == [200.0]
+}

@@ -36,6 +36,14 @@ expect_text trimmed 'Rejection of paging (dB)    12.3   18.0'
 expect_text trimmed 'Least forward gain, after the loss: 7.83 dBi'
 expect_text trimmed 'Join at f3: driven_left, driven_top.'
 
+# The search from this start ends at an SWR of 2.13, so it takes the one from the middle.
+sed 's/checks 5/checks 2/; s/170 from/190 from/; s/185 from/210 from/; s/130 from/80 from/' \
+  "$examples/quad.txt" > far.txt
+"$PROGRAM" trim far.txt > trimmed
+expect_text trimmed 'driven (mm)                  190  169.4'
+expect_text trimmed 'Worst SWR                   4.12   1.30'
+expect_text trimmed 'Least forward gain (dBi)    3.60   7.83'
+
 # A report that couldn't be written mustn't pass for one that was.
 if [ -w /dev/full ]; then
   code=0
