@@ -1,3 +1,4 @@
+import random
 import ./models { square_loop }
 import ./parser
 
@@ -218,4 +219,16 @@ test "a match that's missed from my start is found from the middle, unless that 
   // The reflector would touch this bar at -50, and nowhere else.
   bar = "point c at -50, 250, -10\npoint d at -50, 250, 10\nwire bar from c to d diameter 2"
   expect trimmed(text + bar).values == [200.0]
+}
+
+test "from any start, trim meets the SWR goal or does as well as from the middle" (seed: u8) {
+  var rng = random.new(seed)
+  (near, far) = (F64(150 + rng.below(60)), F64(290 + rng.below(100)))
+  (low, high) = if rng.chance(0.5) { (-far, near) } else { (-near, far) }
+  (start, swr_goal) = (low + (high - low) * rng.float(), 1.2 + 0.3 * rng.float())
+  if start.abs() <= 2.0 { return }  // The reflector would touch the rod.
+  range = "from {low} to {high}"
+  best = trimmed(sliding_reflector("{start} {range}", swr_goal))
+  from_middle = trimmed(sliding_reflector("{(low + high) / 2.0} {range}", swr_goal))
+  expect best.swr() <= max(swr_goal, from_middle.swr())
 }
