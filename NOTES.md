@@ -1,10 +1,14 @@
 # Notes
 
 ## Open questions
+- May a run with two searches take more than twice as long as it did with one? For now the second
+  runs to its end. With the examples' ranges that stays within about twice, but with very wide ones
+  it took up to 3.5 times. Stopping it at twice gave such a Yagi -7.1 dBi, where it went on to find
+  6.4.
 - Should `trim` also search again when it meets the SWR goal, but at a poor design? A reflector that
-  starts 150 mm in front of its dipole, with a range from -300 to 300 and no other dimension, is left
-  in front at -3.70 dBi, where 4.94 can be had behind. For now it is, since a description that none
-  of the reported faults touches has to keep its report.
+  starts 150 mm in front of its dipole, with a range from -300 to 300 and no other dimension, is
+  left in front at -3.70 dBi, where 4.94 can be had behind. For now it is, since a description that
+  none of the reported faults touches has to keep its report.
 
 ## Rules that must always hold
 1. My cable feeds exactly one segment, and it's the one that I named.
@@ -44,8 +48,10 @@
   wire, a point or a dimension.
 - If `trim` misses the SWR goal, its message names no arc. Otherwise it names just those that are
   missed, in the description's order.
-- Trimming makes one search, which may end at a poor design if the ranges are very wide and the goal
-  is tight.
+- The middle of a range is cut to a tenth of a millimeter, as any trimmed dimension is, before its
+  model is checked. A dimension that moves no wire stays as it was described, in both searches.
+- A fixed dimension doesn't make a search longer, but changes its random steps. So naming a length
+  can lead to another design than writing its number does, as another start can.
 - A segment may be at most a tenth of the wavelength, at the top of the band and at each arc's own
   frequency, and must be at least twice its diameter. A described model that's too coarse for an arc
   is refused, and isn't divided more finely for you.
@@ -87,7 +93,8 @@
 - `trim` refuses a description whose own model is refused, or in which no dimension with a range
   moves a wire. It passes over any other dimensions that give a refused model.
 - The advice for more `segments` names the first arc at the highest frequency, and comes after any
-  other message. Dimensions whose wires touch, or whose segments don't suit the band, don't bring it.
+  other message. Dimensions whose wires touch, or whose segments don't suit the band, don't bring
+  it.
 - An antenna whose feed resistance in the band is under a millionth of an ohm is refused, as
   rounding would spoil its figures. So are a diameter under 0.001 mm, and a number or coordinate
   over a billion.

@@ -11,10 +11,13 @@ and the mismatch at each frequency checked.
     tmp/antenna trim examples/quad.txt
 
 Trimming first brings the worst SWR down to your goal, then keeps out any directions that you name,
-and then seeks the most forward gain that's left. On four cores, that takes about 4 seconds for a
-Yagi of three elements, 30 for six, and 3 minutes for ten. Solving 3,000 segments at nine
-frequencies takes 70 seconds and 560 MB. Fixed dimensions add no time to speak of, and no design is
-solved twice, so a range of few lengths takes about as long as solving each.
+and then seeks the most forward gain that's left. It searches from your dimensions. If that misses
+the SWR goal, it searches once more from the middle of every range, unless that model is refused,
+and hands over the better design.
+
+On four cores, a search takes about 4 seconds for a Yagi of three elements, 30 for six, and 3
+minutes for ten. Fixed dimensions add no time to speak of, and a range of few lengths takes about as
+long as solving each once. Solving 3,000 segments at nine frequencies takes 70 seconds and 560 MB.
 
 It exits with 1 if the model is refused, 2 for a wrong command or an unreadable file, 3 if output
 was lost, 4 if `trim` printed its best design but that misses any goal, 102 if memory ran out, and
@@ -141,9 +144,13 @@ code.
   diameters.
 - **The feed's gap is as long as its segment.** That matters for an antenna that's far from a match.
   A dipole of 0.06 wavelengths gets 1.4 ohms with its usual 3 segments, and 0.7 with 41.
-- **Keep ranges near a design that works.** With the example's ranges, any start that was tried ends
-  at the same gain. With rods from 500 to 1300 mm and a goal of 1.15, starts end anywhere from -1.3
-  to 7.5 dBi, and may miss the goal.
+- **The start can still matter, above all with arcs,** so try a few. The second search is only made
+  for a missed SWR goal, and not for a missed arc or a poor gain. Aim the example Yagi at 150
+  degrees, and add `reject p from 330 to 330 degrees by 20 dB at 520 MHz`. Its own start meets that
+  goal, but one of 900, 850, 780, 450 and 450 ends at 17.3 dB.
+- **Keep ranges near a design that works.** With the example Yagi's rods from 500 to 1300 mm, a goal
+  of 1.15 and no arc, 30 starts ended anywhere from -10.2 to 7.5 dBi. Both searches may also miss a
+  match that's in your ranges.
 
 ## What's proved
 
@@ -190,6 +197,7 @@ The rules:
   your design misses the SWR goal, the trimmed one's SWR is no worse. If yours meets it, so does the
   trimmed one. Then the most by which any arc misses its goal doesn't grow, and you only lose gain
   if it shrinks. But an arc that met its goal may come to miss it, to help one that missed by more.
+  There are at most two searches, and just one if the first meets the SWR goal.
 - **The command.** Once the file is read, a refused model gets no figures, and exit code 1. For any
   other, the code is 3 if printing fails. Otherwise the design's whole report is printed, and the
   code is 4 if a trimmed design misses the SWR goal or any arc's, or else 0.
@@ -219,6 +227,7 @@ The rules:
   10,000, at wavelengths from 10 mm to 10 m.
 - That trimming finds a good design. It's a search, which may miss the best one, and the rule above
   would hold even if it changed nothing. It passes over dimensions that give a refused model.
+- That a missed SWR goal brings the search from the middle, and how long trimming takes.
 - That `trim` advises more `segments` just when it passed over some for an arc's own frequency.
 
 ## What's checked as it runs

@@ -169,6 +169,19 @@ fn Progress.try_all(
   cuts.map(cut => @costs.get(cut) else panic("each one has been tried"))
 }
 
+fn Progress.search(edit self, described: Description, ranges: [Range]) {
+  proved require lie_within(ranges, described.dimensions)
+  claim may_replace(@best, old @best, described)
+
+  var seeker = Search.new(ranges)
+  while not seeker.is_done() {
+    invariant may_replace(@best, old @best, described)
+
+    proposals = seeker.propose()
+    seeker.learn(proposals, @try_all(described, ranges, proposals))
+  }
+}
+
 pub fn improve(described: Description, start: Design) -> Progress {
   claim if succeeds { is_no_worse(result.best, start, described.swr_goal) }
   claim if succeeds and is_in_range(start.values, described.dimensions) {
@@ -177,17 +190,26 @@ pub fn improve(described: Description, start: Design) -> Progress {
 
   claim if succeeds and start.follows(described) { result.best.follows(described) }
 
+  // There's only a second search if the first one misses the SWR goal.
+  claim Progress.search.calls.size <= 2
+  claim before Progress.search(_, _, _) {
+    every Progress.search(first, _, _) returned _ { not first.best.meets(described.swr_goal) }
+  }
+
   ranges = List.filled_by(described.dimensions.size, index => search_range(described, index))
   if ranges.all(range => range.is_fixed()) { fail NothingToTrim {} }
 
   // Saying this once spares the prover a long search.
   prove lie_within(ranges, described.dimensions)
-  var progress = Progress { best: start }, seeker = Search.new(ranges)
-  while not seeker.is_done() {
-    invariant may_replace(progress.best, start, described)
+  var progress = Progress { best: start }
+  progress.search(described, ranges)
+  if progress.best.meets(described.swr_goal) { return progress }
 
-    proposals = seeker.propose()
-    seeker.learn(proposals, progress.try_all(described, ranges, proposals))
+  // A search can stay in the valley that it starts in.
+  centered = ranges.map(range => Range { ..range, start: (range.low + range.high) / 2.0 })
+  middle = centered.map(range => range.start)
+  if progress.try_all(described, centered, [middle]) != [search.ruled_out] {
+    progress.search(described, centered)
   }
 
   progress
