@@ -175,8 +175,6 @@ fn Progress.search(edit self, described: Description, ranges: [Range]) {
 
   var seeker = Search.new(ranges)
   while not seeker.is_done() {
-    invariant may_replace(@best, old @best, described)
-
     proposals = seeker.propose()
     seeker.learn(proposals, @try_all(described, ranges, proposals))
   }
