@@ -2,9 +2,8 @@
 
 ## Open questions
 - May a run with two searches take more than twice as long as it did with one? For now the second
-  runs to its end. With the examples' ranges that stays within about twice, but with very wide ones
-  it took up to 3.5 times. Stopping it at twice gave such a Yagi -7.1 dBi, where it went on to find
-  6.4.
+  runs to its end. For the example quad that stays within about twice, but a Yagi with very wide
+  ranges took up to 3.5 times. Stopping at twice gave it -7.1 dBi, where it went on to find 6.4.
 - Should `trim` also search again when it meets the SWR goal, but at a poor design? A reflector that
   starts 150 mm in front of its dipole, with a range from -300 to 300 and no other dimension, is
   left in front at -3.70 dBi, where 4.94 can be had behind. For now it is, since a description that
@@ -59,7 +58,7 @@
   resistance.
 - The caution names the first wire in the description's order that's on or near a thicker one, and
   then the first such thicker one. The angle is between their lines, so wires joined at 135 degrees
-  lie at 45. Exactly at a limit, either answer may be given. A mast counts as a boom does.
+  lie at 45. Exactly at a limit, either answer may be given.
 - Wires that run close together are accepted until they touch, and trimming may move them there.
 - Ends count as rounded for touching, so two 12 mm tubes with a 10 mm feed wire between them are
   refused. One fed rod describes the same dipole.

@@ -66,8 +66,9 @@ joined or not, either command's report ends with a line such as this:
 
     Caution: wire driven is on or near the thicker wire boom. These figures leave out a boom's effect, so a goal that they meet may be missed.
 
-It changes no figure and no exit code, and trimming doesn't steer away from it. **A boom that's no
-thicker than the rods gets no caution,** though its effect is left out too.
+It changes no figure and no exit code, and trimming doesn't steer away from it. Any thicker wire
+counts, such as a mast under level radials, or the tube that a gamma match's lead leaves. **A boom
+that's no thicker than the rods gets no caution,** though its effect is left out too.
 
 The figures are for rods that end as **open, thin-walled tubes, cut square** to the listed length.
 A solid rod, or a tube with a metal cap, acts a little longer. Ends count as rounded only in the
