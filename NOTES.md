@@ -1,14 +1,5 @@
 # Notes
 
-## Open questions
-- May a run with two searches take more than twice as long as it did with one? For now the second
-  runs to its end. For the example quad that stays within about twice, but a Yagi with very wide
-  ranges took up to 3.5 times. Stopping at twice gave it -7.1 dBi, where it went on to find 6.4.
-- Should `trim` also search again when it meets the SWR goal, but at a poor design? A reflector that
-  starts 150 mm in front of its dipole, with a range from -300 to 300 and no other dimension, is
-  left in front at -3.70 dBi, where 4.94 can be had behind. For now it is, since a description that
-  none of the reported faults touches has to keep its report.
-
 ## Rules that must always hold
 1. My cable feeds exactly one segment, and it's the one that I named.
 2. Wires that I joined stay joined, whatever is trimmed, and wires that I kept apart never touch.

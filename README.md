@@ -152,6 +152,18 @@ code.
 - **Keep ranges near a design that works.** With the example Yagi's rods from 500 to 1300 mm, a goal
   of 1.15 and no arc, 30 starts ended anywhere from -10.2 to 7.5 dBi. Both searches may also miss a
   match that's in your ranges.
+- **A poor design that meets the SWR goal gets no second search.** A reflector that starts 150 mm in
+  front of its dipole may be left there, at -3.70 dBi, where 4.94 can be had behind.
+- **The second search runs to its end,** even if the run then takes over twice as long. A Yagi with
+  very wide ranges took 3.5 times as long.
+- **Naming a length can lead `trim` to another design than writing its number does.** Even a fixed
+  dimension changes the search's random steps.
+- **No count of segments suits a tube that's thicker than a twentieth of the wavelength,** which is
+  32.8 mm at 456 MHz. Its segments are always refused as too long or too short.
+- **A deep null far above the band may be told about 2 dB too well.** One of 50.0 dB at 640 MHz was
+  48.2 by a finer solver.
+- **Slanted joints between wires of very unequal thickness are unchecked.** They're accepted, but no
+  other solver has confirmed their figures.
 
 ## What's proved
 
