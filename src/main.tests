@@ -3,16 +3,16 @@ import random
 import server/scenarios { CommandResult, run_command, write_file }
 import ./sweep
 
-const vee: Str = embed "../test/vee.txt"
-const vee_report: Str = embed "../test/vee.out"
+const vee: Str = embed "../test/reports/vee.txt"
+const vee_report: Str = embed "../test/reports/vee.out"
 const quad: Str = embed "../examples/quad.txt"
 const yagi: Str = embed "../examples/yagi.txt"
 
-fn with_tool(scene: fn()) {
+pub fn with_tool(scene: fn()) {
   scenarios.run(main, autostart: false, files: [("vee", vee)], scene)
 }
 
-fn failure(exit_code: u8, message: Str) -> CommandResult {
+pub fn failure(exit_code: u8, message: Str) -> CommandResult {
   CommandResult { exit_code, stderr: "antenna: {message}\n" }
 }
 
