@@ -17,33 +17,35 @@ pub type Design {
 }
   claim @built.has_clear_feed(0.0)
 
-// Whether the antenna gives at least this much rejection at every whole degree of the arc, at every
-// frequency to check.
-spec fn keeps_out(built: Antenna, aim: Bearing, arc: Arc, level: Decibels) -> Bool {
+// For an arc with no frequency of its own: whether the antenna gives at least this much rejection
+// at every whole degree of it, at every frequency to check.
+spec fn rejects_across_band(built: Antenna, aim: Bearing, arc: Arc, level: Decibels) -> Bool {
   every megahertz in sweep.frequencies(built.band) {
     every bearing: Bearing {
       if arc.spans(bearing) {
-        sweep.fresh_rejection(Model.new(built), megahertz, pattern.direction(aim, bearing))
-            is some(fresh)
-          and fresh >= level
+        sweep.fresh_rejection_before_loss(
+          Model.new(built),
+          megahertz,
+          pattern.direction(aim, bearing),
+        ) is some(fresh) and fresh >= level
       }
     }
   }
 }
 
 // Whether the antenna has just this rejection, at its bearing and at a frequency to check.
-spec fn gives(built: Antenna, aim: Bearing, told: Rejection) -> Bool {
+spec fn is_found_in_band(built: Antenna, aim: Bearing, told: Rejection) -> Bool {
   sweep.frequencies(built.band).any(checked => identical(checked, told.megahertz))
-    and sweep.fresh_rejection(
+    and sweep.fresh_rejection_before_loss(
       Model.new(built),
       told.megahertz,
       pattern.direction(aim, told.bearing),
     ) == told.level
 }
 
-// Whether the antenna gives just this rejection at its bearing and frequency, and at least as much
-// there at every whole degree of the arc.
-spec fn holds_down(
+// For an arc with its own frequency: whether the antenna gives just this rejection at its bearing
+// and frequency, and at least as much there at every whole degree of the arc.
+spec fn is_least_at_own_frequency(
   described: Description,
   built: Antenna,
   wanted_gain: F64,
@@ -51,10 +53,11 @@ spec fn holds_down(
   told: Rejection,
 ) -> Bool {
   model = Model.new(built)
-  station.fresh_rejection(described, model, wanted_gain, told.megahertz, told.bearing) == told.level
+  station.fresh_rejection_after_loss(described, model, wanted_gain, told.megahertz, told.bearing)
+      == told.level
     and every bearing: Bearing {
       if arc.spans(bearing) {
-        station.fresh_rejection(described, model, wanted_gain, told.megahertz, bearing)
+        station.fresh_rejection_after_loss(described, model, wanted_gain, told.megahertz, bearing)
             is some(fresh)
           and fresh >= told.level
       }
@@ -72,9 +75,10 @@ spec fn are_least(
   rejections.size == described.arcs.size and every at, arc in described.arcs {
     told = rejections[at]
     arc.spans(told.bearing) and match arc.megahertz {
-      none => keeps_out(built, described.aim, arc, told.level) and gives(built, described.aim, told)
-      some(own) =>
-        told.megahertz == own and holds_down(described, built, swept.weakest.net_gain(), arc, told)
+      none => rejects_across_band(built, described.aim, arc, told.level)
+        and is_found_in_band(built, described.aim, told)
+      some(own) => told.megahertz == own
+        and is_least_at_own_frequency(described, built, swept.weakest.net_gain(), arc, told)
     }
   }
 }
@@ -86,8 +90,11 @@ spec fn are_read(readings: [Reading], built: Antenna, aim: Bearing, bearings: [B
     identical(reading.megahertz, checked[check])
       and reading.rejections.size == bearings.size
       and every at, bearing in bearings {
-        sweep.fresh_rejection(Model.new(built), checked[check], pattern.direction(aim, bearing))
-          == reading.rejections[at]
+        sweep.fresh_rejection_before_loss(
+          Model.new(built),
+          checked[check],
+          pattern.direction(aim, bearing),
+        ) == reading.rejections[at]
       }
   }
 }
@@ -116,13 +123,21 @@ fn measure(described: Description, built: Antenna) -> (Sweep, List<Rejection>) {
   stations = station.hear_all(described, built, swept.weakest.net_gain())
   rejections = rejection.of_arcs(described.arcs, bearings, swept.readings, stations)
   prove every at, arc in described.arcs {
-    if arc.megahertz is none { keeps_out(built, described.aim, arc, rejections[at].level) }
+    if arc.megahertz is none {
+      rejects_across_band(built, described.aim, arc, rejections[at].level)
+    }
   }
 
   prove every at, arc in described.arcs {
     if arc.megahertz is some(own) {
       rejections[at].megahertz == own
-        and holds_down(described, built, swept.weakest.net_gain(), arc, rejections[at])
+        and is_least_at_own_frequency(
+          described,
+          built,
+          swept.weakest.net_gain(),
+          arc,
+          rejections[at],
+        )
     }
   }
 

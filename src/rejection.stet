@@ -1,14 +1,11 @@
 // Judges each arc that's to be kept out by the bearing and the frequency where it does worst.
-import ./description { Arc, Bearing, Decibels, Megahertz, degrees_clockwise }
+import ./description { Arc, Bearing, Decibels, degrees_clockwise }
+import ./station { Station }
 import ./sweep { Reading }
 
 pub data Rejection { level: Decibels, bearing: Bearing, megahertz: F64 } where megahertz > 0.0
 
 pub fn Rejection.meets(self, arc: Arc) -> Bool { @level >= arc.needed }
-
-// A frequency that some arcs give as their own, with the rejection there toward each of their
-// bearings.
-pub data Station { megahertz: Megahertz, by_bearing: List<Rejection> }
 
 // Lists each bearing once, so that overlapping arcs take no more time or memory than a full circle.
 pub fn bearings_in(arcs: [Arc]) -> List<Bearing> {

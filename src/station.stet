@@ -5,10 +5,15 @@ import ./antenna { Antenna }
 import ./description { Bearing, Decibels, Description, Megahertz }
 import ./moments { Model }
 import ./pattern
-import ./rejection { Rejection, Station }
+import ./rejection { Rejection }
 
-// Only claims call this. To them it's also none if solving would panic.
-pub fn fresh_rejection(
+// A frequency that some arcs give as their own, with the rejection there toward each of their
+// bearings.
+pub type Station { pub readonly megahertz: Megahertz, pub readonly by_bearing: List<Rejection> }
+
+// The rejection that an arc with its own frequency is judged by. Only claims call this, and to them
+// it's also none if solving would panic.
+pub fn fresh_rejection_after_loss(
   described: Description,
   model: Model,
   wanted_gain: F64,
@@ -30,8 +35,9 @@ pub spec fn is_heard(
 ) -> Bool {
   every found in station.by_bearing {
     identical(found.megahertz, station.megahertz)
-      and fresh_rejection(described, model, wanted_gain, station.megahertz, found.bearing)
-        == found.level
+      and fresh_rejection_after_loss(
+        described, model, wanted_gain, station.megahertz, found.bearing,
+      ) == found.level
   }
     and every arc in described.arcs {
       every bearing: Bearing {

@@ -66,8 +66,9 @@ spec fn Reading.is_from(self, solution: Solution, cable_ohms: F64) -> Bool {
     and identical(@backward_gain, pattern.gain(solution, -pattern.forward))
 }
 
-// Only claims call this. To them it's also none if solving would panic.
-pub fn fresh_rejection(model: Model, megahertz: F64, toward: Vec3<F64>) -> Decibels? {
+// The rejection that an arc with no frequency of its own is judged by. Only claims call this, and
+// to them it's also none if solving would panic.
+pub fn fresh_rejection_before_loss(model: Model, megahertz: F64, toward: Vec3<F64>) -> Decibels? {
   solution = model.solve(megahertz) catch _ { return none }
   pattern.rejection(pattern.gain(solution, pattern.forward), pattern.gain(solution, toward))
 }
@@ -77,7 +78,7 @@ spec fn Reading.is_of(self, model: Model, cable_ohms: F64, unwanted: [Vec3<F64>]
     and @is_from(solution, cable_ohms)
     and @rejections.size == unwanted.size
     and every at, toward in unwanted {
-      fresh_rejection(model, @megahertz, toward) == @rejections[at]
+      fresh_rejection_before_loss(model, @megahertz, toward) == @rejections[at]
     }
 }
 
