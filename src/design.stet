@@ -1,5 +1,7 @@
 // One choice of dimensions, with the antenna that they give and how it does. Only `assess` makes a
 // Design, so its figures are always its own antenna's.
+part specs/design
+
 import ./antenna { Antenna }
 import ./description { Arc, Bearing, Decibels, Description }
 import ./moments { Model }
@@ -17,96 +19,27 @@ pub type Design {
 }
   claim @built.has_clear_feed(0.0)
 
-// For an arc with no frequency of its own: whether the antenna gives at least this much rejection
-// at every whole degree of it, at every frequency to check.
-spec fn rejects_across_band(built: Antenna, aim: Bearing, arc: Arc, level: Decibels) -> Bool {
-  every megahertz in sweep.frequencies(built.band) {
-    every bearing: Bearing {
-      if arc.spans(bearing) {
-        sweep.fresh_rejection_before_loss(
-          Model.new(built),
-          megahertz,
-          pattern.direction(aim, bearing),
-        ) is some(fresh) and fresh >= level
-      }
-    }
+pub fn assess(described: Description, values: [F64]) -> Design {
+  claim if succeeds {
+    identical(result.values, values) and result.follows(described)
   }
+
+  built = antenna.lay_out(described, values)
+  (swept, rejections) = measure(described, built)
+
+  // This comes last, so that a model with any other fault is refused for that.
+  built.check_feed(described.wires)
+  shortfall = rejection.shortfall(described.arcs, rejections)
+  Design { values, built, swept, rejections, shortfall }
 }
 
-// Whether the antenna has just this rejection, at its bearing and at a frequency to check.
-spec fn is_found_in_band(built: Antenna, aim: Bearing, told: Rejection) -> Bool {
-  sweep.frequencies(built.band).any(checked => identical(checked, told.megahertz))
-    and sweep.fresh_rejection_before_loss(
-      Model.new(built),
-      told.megahertz,
-      pattern.direction(aim, told.bearing),
-    ) == told.level
-}
+pub fn Design.swr(self) -> F64 { @swept.worst_match.swr }
 
-// For an arc with its own frequency: whether the antenna gives just this rejection at its bearing
-// and frequency, and at least as much there at every whole degree of the arc.
-spec fn is_least_at_own_frequency(
-  described: Description,
-  built: Antenna,
-  wanted_gain: F64,
-  arc: Arc,
-  told: Rejection,
-) -> Bool {
-  model = Model.new(built)
-  station.fresh_rejection_after_loss(described, model, wanted_gain, told.megahertz, told.bearing)
-      == told.level
-    and every bearing: Bearing {
-      if arc.spans(bearing) {
-        station.fresh_rejection_after_loss(described, model, wanted_gain, told.megahertz, bearing)
-            is some(fresh)
-          and fresh >= told.level
-      }
-    }
-}
+pub fn Design.net_gain(self) -> F64 { @swept.weakest.net_gain() }
 
-// Whether each arc has the least rejection that the antenna gives in it, and a place that has it.
-// An arc with its own frequency is told that one, and is compared with the band's weakest gain.
-spec fn are_least(
-  rejections: [Rejection],
-  described: Description,
-  built: Antenna,
-  swept: Sweep,
-) -> Bool {
-  rejections.size == described.arcs.size and every at, arc in described.arcs {
-    told = rejections[at]
-    arc.spans(told.bearing) and match arc.megahertz {
-      none => rejects_across_band(built, described.aim, arc, told.level)
-        and is_found_in_band(built, described.aim, told)
-      some(own) => told.megahertz == own
-        and is_least_at_own_frequency(described, built, swept.weakest.net_gain(), arc, told)
-    }
-  }
-}
+pub fn Design.meets(self, swr_goal: F64) -> Bool { @swr() <= swr_goal }
 
-// Whether each reading has the antenna's rejection toward each of these bearings.
-spec fn are_read(readings: [Reading], built: Antenna, aim: Bearing, bearings: [Bearing]) -> Bool {
-  checked = sweep.frequencies(built.band)
-  readings.size == checked.size and every check, reading in readings {
-    identical(reading.megahertz, checked[check])
-      and reading.rejections.size == bearings.size
-      and every at, bearing in bearings {
-        sweep.fresh_rejection_before_loss(
-          Model.new(built),
-          checked[check],
-          pattern.direction(aim, bearing),
-        ) == reading.rejections[at]
-      }
-  }
-}
-
-fn sweep_toward(bearings: [Bearing], described: Description, built: Antenna) -> Sweep {
-  claim if succeeds { result.covers(built.band) }
-  claim if succeeds { are_read(result.readings, built, described.aim, bearings) }
-
-  unwanted = bearings.map(bearing => pattern.direction(described.aim, bearing))
-  sweep.across_band(built, described.cable_ohms, unwanted)
-}
-
+// Solves the antenna across the band and at each arc's own frequency, and judges each arc.
 fn measure(described: Description, built: Antenna) -> (Sweep, List<Rejection>) {
   claim if succeeds {
     result.0.covers(built.band) and are_least(result.1, described, built, result.0)
@@ -144,49 +77,10 @@ fn measure(described: Description, built: Antenna) -> (Sweep, List<Rejection>) {
   (swept, rejections)
 }
 
-// Only claims call this. To them it's also none if the sweep would panic.
-fn fresh_sweep(described: Description, built: Antenna) -> Sweep? {
-  bearings = rejection.bearings_in(described.arcs_at(none))
+fn sweep_toward(bearings: [Bearing], described: Description, built: Antenna) -> Sweep {
+  claim if succeeds { result.covers(built.band) }
+  claim if succeeds { are_read(result.readings, built, described.aim, bearings) }
+
   unwanted = bearings.map(bearing => pattern.direction(described.aim, bearing))
-  sweep.across_band(built, described.cable_ohms, unwanted) catch _ { none }
+  sweep.across_band(built, described.cable_ohms, unwanted)
 }
-
-// Only claims call this too. What it returns is pinned down by `measure`'s own claim.
-fn fresh_figures(described: Description, built: Antenna) -> (Sweep, List<Rejection>)? {
-  measure(described, built) catch _ { none }
-}
-
-// Whether the antenna is the described one at these dimensions, and the figures are what it gives
-// with the described cable, aim and arcs.
-pub spec fn Design.follows(self, described: Description) -> Bool {
-  opaque
-  @built.follows(described, @values)
-    and @swept.covers(described.band)
-    and fresh_sweep(described, @built) is some(fresh)
-    and identical(@swept, fresh)
-    and fresh_figures(described, @built) is some((measured, rejections))
-    and identical(@swept, measured)
-    and identical(@rejections, rejections)
-    and @rejections.size == described.arcs.size
-    and @shortfall == rejection.shortfall(described.arcs, rejections)
-}
-
-pub fn assess(described: Description, values: [F64]) -> Design {
-  claim if succeeds {
-    identical(result.values, values) and result.follows(described)
-  }
-
-  built = antenna.lay_out(described, values)
-  (swept, rejections) = measure(described, built)
-
-  // This comes last, so that a model with any other fault is refused for that.
-  built.check_feed(described.wires)
-  shortfall = rejection.shortfall(described.arcs, rejections)
-  Design { values, built, swept, rejections, shortfall }
-}
-
-pub fn Design.swr(self) -> F64 { @swept.worst_match.swr }
-
-pub fn Design.net_gain(self) -> F64 { @swept.weakest.net_gain() }
-
-pub fn Design.meets(self, swr_goal: F64) -> Bool { @swr() <= swr_goal }
