@@ -3,7 +3,9 @@
 part proofs/antenna
 
 import ./clearance { Tube }
-import ./description { Band, Count, Description, Feed, Megahertz, Position, Wire, max_count }
+import ./description {
+  Band, Count, Description, Feed, Megahertz, Position, TopArc, Wire, max_count,
+}
 import ./formula { max_number }
 
 // The speed of light, in meters times MHz.
@@ -118,7 +120,7 @@ spec fn Rod.is_fed_as(self, index: Size, feed: Feed) -> Bool {
 
 pub type Fault =
   | too_long(length: F64, limit: F64)
-  | too_long_for_arc(length: F64, limit: F64, megahertz: F64)
+  | too_long_for_arc(length: F64, limit: F64, arc: TopArc)
   | too_short(length: F64, limit: F64)
   | too_many_segments
   | too_far
@@ -134,7 +136,7 @@ Refusal is Shown {
   fn text(self) -> Text {
     reason = match @fault {
       :too_long(length, limit) => "its segments of {length.to_fixed(3)} mm are too long: a tenth of the shortest wavelength is {limit.to_fixed(3)} mm"
-      :too_long_for_arc(length, limit, megahertz) => "its segments of {length.to_fixed(3)} mm are too long for the arc at {megahertz} MHz: a tenth of that wavelength is {limit.to_fixed(3)} mm"
+      :too_long_for_arc(length, limit, arc) => "its segments of {length.to_fixed(3)} mm are too long for the arc at {arc.megahertz} MHz: a tenth of that wavelength is {limit.to_fixed(3)} mm"
       :too_short(length, limit) => "its segments of {length.to_fixed(3)} mm are too short: twice its diameter is {limit.to_fixed(3)} mm"
       :too_many_segments => "it takes the model past {max_count} segments"
       :too_far => "it has a coordinate of more than a billion mm"
@@ -297,16 +299,16 @@ fn check_clearance(wires: [Wire], rods: [Rod], positions: [Position]) {
 
 // An arc's frequency may be above the band. It has no say in how the wires are divided, or it would
 // change the band's figures, so the segments that the band was given have to do there too.
-fn check_fine_enough(wires: [Wire], rods: [Rod], top: Megahertz) {
+fn check_fine_enough(wires: [Wire], rods: [Rod], arc: TopArc) {
   proved require rods.size == wires.size
   proved require every rod in rods { 1 <= rod.segments.size <= max_count }
-  claim succeeds == every rod in rods { rod.is_fine_enough(top) }
+  claim succeeds == every rod in rods { rod.is_fine_enough(arc.megahertz) }
 
-  longest = wavelength(top) / 10.0
+  longest = wavelength(arc.megahertz) / 10.0
   for at, rod in rods {
     length = rod.length / F64(rod.segments.size)
     if not (length <= longest) {
-      fail Refusal { wire: wires[at].name, fault: :too_long_for_arc(length, longest, top) }
+      fail Refusal { wire: wires[at].name, fault: :too_long_for_arc(length, longest, arc) }
     }
   }
 }
@@ -343,9 +345,8 @@ pub fn lay_out(described: Description, values: [F64]) -> Antenna {
   }
 
   check_clearance(described.wires, rods, positions)
-  top_megahertz = described.top_megahertz()
-  check_fine_enough(described.wires, rods, top_megahertz)
-  Antenna { band: described.band, top_megahertz, rods }
+  if described.top_arc() is some(arc) { check_fine_enough(described.wires, rods, arc) }
+  Antenna { band: described.band, top_megahertz: described.top_megahertz(), rods }
 }
 
 // Whether a point is more than `margin` outside the rod, whose ends count as rounded.

@@ -56,6 +56,15 @@ test "segments may be a tenth of the wavelength at an arc's frequency, and no mo
     == "wire other: its segments of 50.000 mm are too long for the arc at 600 MHz: a tenth of that wavelength is 49.965 mm"
 }
 
+test "segments that are too long for several arcs are refused for the first at the top frequency" {
+  twin = "\nreject twin from 90 to 270 degrees by 3 dB at 2000 MHz"
+  lower = "reject lower from 90 to 270 degrees by 3 dB at 1500 MHz\n"
+  expect laid_out(dipole(490.0, "diameter 2") + lower + arcs_up_to("2000") + twin) fails Refusal {
+    fault: :too_long_for_arc(_, _, TopArc { name: "high", .. }),
+    ..,
+  }
+}
+
 test "an arc's frequency has no say in how a wire is divided" {
   rod = dipole(490.0, "diameter 2")
   expect laid_out(rod + arcs_up_to(each("1", "300", "1200"))).rods == laid_out(rod).rods

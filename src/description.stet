@@ -42,6 +42,9 @@ pub data Arc {
   megahertz: Megahertz? = none,  // The unwanted station's own. With none, it's judged in the band.
 }
 
+// An arc whose own frequency is the highest that the antenna is solved at, and is above the band.
+pub data TopArc { name: Text, megahertz: Megahertz }
+
 pub data Description {
   band: Band,
   cable_ohms: F64,
@@ -71,6 +74,18 @@ pub fn Description.arcs_at(self, megahertz: Megahertz?) -> List<Arc> {
   @arcs.filter(arc => arc.megahertz == megahertz)
 }
 
+// Returns the first arc at the highest frequency, or none if no arc is above the band.
+pub fn Description.top_arc(self) -> TopArc? {
+  var top: TopArc? = none
+  for arc in @arcs {
+    if arc.megahertz is some(own) and own > (top?.megahertz else @band.high) {
+      top = TopArc { name: arc.name, megahertz: own }
+    }
+  }
+
+  top
+}
+
 // Returns the highest frequency that the antenna is solved at.
 pub fn Description.top_megahertz(self) -> Megahertz {
   claim result >= @band.high and every arc in @arcs {
@@ -79,12 +94,7 @@ pub fn Description.top_megahertz(self) -> Megahertz {
 
   claim result == @band.high or any arc in @arcs { arc.megahertz == result }
 
-  var top: Megahertz = @band.high
-  for arc in @arcs {
-    if arc.megahertz is some(own) and own > top { top = own }
-  }
-
-  top
+  @top_arc()?.megahertz else @band.high
 }
 
 pub fn Band.middle(self) -> F64 { (@low + @high) / 2.0 }

@@ -69,7 +69,7 @@ fn run(options: Options, text: Str) -> Answer {
       Answer {
         output: "{changes}\n{report.on_design(described, found.best, options.currents)}",
         missed: report.missed_goals(described, found.best),
-        advice: found.too_coarse_at.map(megahertz => report.segment_advice(described, megahertz)),
+        advice: found.too_coarse_for.map(report.segment_advice),
       }
     }
   }

@@ -3,7 +3,7 @@ import unicode
 import ./antenna { Antenna }
 import ./boom
 import ./complex { Complex }
-import ./description { Arc, Decibels, Description, Position }
+import ./description { Arc, Decibels, Description, Position, TopArc }
 import ./design { Design }
 import ./moments { Solution }
 import ./pattern
@@ -283,11 +283,10 @@ pub fn missed_goals(described: Description, best: Design) -> Text? {
   "the best design that was found has too little rejection of {names.join(", ")}"
 }
 
-// Says what to do about dimensions that were passed over for the arcs at this frequency.
-pub fn segment_advice(described: Description, megahertz: F64) -> Text {
-  arc = described.arcs.first_where(arc => arc.megahertz == megahertz) else panic("an arc gave it")
+// Says what to do about dimensions that were passed over for this arc.
+pub fn segment_advice(arc: TopArc) -> Text {
   "some dimensions were passed over, as their segments are too long for the arc {arc.name} "
-    + "at {megahertz} MHz: give the wires more `segments`"
+    + "at {arc.megahertz} MHz: give the wires more `segments`"
 }
 
 const boom_warning =

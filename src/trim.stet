@@ -2,7 +2,7 @@
 // checked just as the engineer's own are, and is kept only if it does better.
 import parallel
 import ./antenna { Refusal }
-import ./description { Description, Dimension }
+import ./description { Description, Dimension, TopArc }
 import ./design { Design }
 import ./search { Cost, Range, Search }
 
@@ -93,7 +93,7 @@ pub spec fn is_no_worse(after: Design, before: Design, swr_goal: F64) -> Bool {
 
 // The search steers away from a model that's refused. One is `too_coarse` if its segments suit the
 // band, but are too long at an arc's own frequency.
-type Outcome = solved(Design) | too_coarse(megahertz: F64) | refused
+type Outcome = solved(Design) | too_coarse(TopArc) | refused
 
 fn try_proposal(described: Description, ranges: [Range], proposal: [F64]) -> Outcome {
   claim if result is :solved(candidate) { candidate.follows(described) }
@@ -104,7 +104,7 @@ fn try_proposal(described: Description, ranges: [Range], proposal: [F64]) -> Out
   values = List.filled_by(ranges.size, at => as_cut(proposal[at], ranges[at]))
   candidate = design.assess(described, values) catch e {
     return match e {
-      Refusal { fault: :too_long_for_arc(_, _, megahertz), .. } => :too_coarse(megahertz)
+      Refusal { fault: :too_long_for_arc(_, _, arc), .. } => :too_coarse(arc)
       else => :refused
     }
   }
@@ -130,8 +130,8 @@ fn keep_best(edit best: Design, outcomes: [Outcome], swr_goal: F64) {
 // What trimming has found.
 pub type Progress {
   pub readonly best: Design,
-  pub readonly too_coarse_at: F64? = none,  // An arc's frequency that ruled out some dimensions.
-  costs: Map<Cut, Cost> = Map(),            // For every design that has been tried.
+  pub readonly too_coarse_for: TopArc? = none,  // An arc whose frequency ruled out some dimensions.
+  costs: Map<Cut, Cost> = Map(),                // For every design that has been tried.
 }
 
 // Whether the design is no worse than the start, and keeps each rule that the start does.
@@ -163,7 +163,7 @@ fn Progress.try_all(
   keep_best(edit @best, outcomes, goal)
   for at, cut in untried.keys() {
     @costs[cut] = if outcomes[at] is :solved(tried) { cost(tried, goal) } else { search.ruled_out }
-    if outcomes[at] is :too_coarse(megahertz) { @too_coarse_at = megahertz }
+    if outcomes[at] is :too_coarse(arc) { @too_coarse_for = arc }
   }
 
   cuts.map(cut => @costs.get(cut) else panic("each one has been tried"))
