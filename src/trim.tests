@@ -64,7 +64,9 @@ test "a trimmed loop is resonant, and still closed" {
   for end in ends { expect ends.count(other => other == end) == 2 }
 }
 
-test "a reflector that starts in front is moved behind" {
+// This is the luck of the search, and no rule. With 470 written in place of `span`, the random
+// steps differ, and the reflector is left in front.
+test "a reflector that starts in front gets behind, with the steps that a fixed span brings" {
   best = trimmed(
     dipole("470", coarse) + """
       goal swr 3
@@ -210,6 +212,11 @@ fn sliding_reflector(range: Str, swr_goal: F64) -> Text {
       wire reflector from a to b {coarse}
 
       """
+}
+
+test "a poor design that meets the SWR goal gets no second search" {
+  best = trimmed(sliding_reflector("150 from -300 to 300", 3.0))
+  expect best.meets(3.0) and best.values[0] > 0.0 and best.net_gain() < 0.5
 }
 
 test "a match that's missed from my start is found from the middle, unless that model is refused" {
