@@ -3,6 +3,7 @@ import random
 import ./antenna
 import ./models { dipole, element, meter_band, square_loop }
 import ./parser
+import ./refusal { Refusal }
 
 fn solved(text: Str) -> Solution {
   described = parser.parse(text)
@@ -77,7 +78,7 @@ test "any tangle of wires radiates all the power that it's fed" (seed: u8) {
     text += "wire w{at} from p{at} to p{other} diameter {1 + rng.below(3)} segments 5\n"
   }
 
-  solution = solved(text) catch antenna.Refusal(_) { return }
+  solution = solved(text) catch Refusal(_) { return }
   expect mean_gain(solution).is_near(1.0, 0.002)
 }
 

@@ -3,9 +3,9 @@
 part specs/trim
 
 import parallel
-import ./antenna { Refusal }
 import ./description { Description, Dimension, TopArc }
 import ./design { Design }
+import ./refusal { Refusal }
 import ./search { Cost, Range, Search }
 
 pub data Trimmed {

@@ -1,4 +1,4 @@
-// Lemmas for the claims in antenna.stet.
+// Lemmas for the claims about an Antenna.
 part of antenna
 
 proof fn share_is_near(first: Position, last: Position, part: Segment, at: Size, count: Count) {
