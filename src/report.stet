@@ -94,13 +94,14 @@ fn cutting_list(described: Description, built: Antenna) -> Text {
   var rows: List<List<Text>> = [["Wire", "Length", "Diameter", "Segments", "From", "To"]]
   for index, wire in described.wires {
     rod = built.rods[index]
+    ends = rod.ends()
     rows.push([
       wire.name,
       cut_length(rod.length),
       "{rod.diameter}",
       "{rod.segments.size}",
-      place(described.points[wire.from].name, rod.segments[0].start.position),
-      place(described.points[wire.to].name, rod.segments[rod.segments.size - 1].end.position),
+      place(described.points[wire.from].name, ends[0]),
+      place(described.points[wire.to].name, ends[1]),
     ])
   }
 

@@ -64,10 +64,12 @@ fn usual_count(length: F64, diameter: F64, band: Band, needs_middle: Bool) -> Co
   count
 }
 
+fn longest_segment(megahertz: F64) -> F64 { wavelength(megahertz) / 10.0 }
+
 fn length_fault(length: F64, diameter: F64, band: Band) -> Fault? {
   claim (result is none) == is_allowed(length, diameter, band)
 
-  longest = wavelength(band.high) / 10.0
+  longest = longest_segment(band.high)
   shortest = 2.0 * diameter
   if not (length <= longest) { return :too_long(length, longest) }
   if not (length >= shortest) { return :too_short(length, shortest) }
@@ -81,7 +83,7 @@ fn check_fine_enough(wires: [Wire], rods: [Rod], arc: TopArc) {
   proved require every rod in rods { 1 <= rod.segments.size <= max_count }
   claim succeeds == every rod in rods { rod.is_fine_enough(arc.megahertz) }
 
-  longest = wavelength(arc.megahertz) / 10.0
+  longest = longest_segment(arc.megahertz)
   for at, rod in rods {
     length = rod.length / F64(rod.segments.size)
     if not (length <= longest) {
