@@ -3,6 +3,7 @@ import cli
 import io
 import system
 import ./design
+import ./messages
 import ./parser
 import ./report
 import ./trim
@@ -68,8 +69,8 @@ fn run(options: Options, text: Str) -> Answer {
       changes = report.trimming(described, start, found.best)
       Answer {
         output: "{changes}\n{report.on_design(described, found.best, options.currents)}",
-        missed: report.missed_goals(described, found.best),
-        advice: found.too_coarse_for.map(report.segment_advice),
+        missed: messages.missed_goals(described, found.best),
+        advice: found.too_coarse_for.map(messages.segment_advice),
       }
     }
   }

@@ -2,52 +2,14 @@
 import unicode
 import ./antenna { Antenna }
 import ./boom
-import ./complex { Complex }
-import ./description { Arc, Decibels, Description, Position, TopArc }
+import ./description { Arc, Description, Position }
 import ./design { Design }
 import ./moments { Solution }
+import ./numerals { decibels, fixed, in_full, in_tenths, ohms, swr, up_to }
 import ./pattern
 import ./polar
 import ./rejection { Rejection }
 import ./sweep { Sweep }
-
-// Never gives "-0.0".
-fn fixed(number: F64, places: u8) -> Text {
-  text = number.to_fixed(places)
-  if text.trim_chars(zero_chars).is_empty() { text.trim_prefix("-") } else { text }
-}
-
-const zero_chars = ascii_set("-0.")
-
-// Gives every digit. It's a function so that a claim can name the text.
-fn in_full(number: F64) -> Text { "{number}" }
-
-fn decibels(power_ratio: F64) -> Text {
-  level = pattern.decibels(power_ratio)
-  if level < pattern.faintest_decibels { "null" } else { fixed(level, 2) }
-}
-
-// Rounds up, so that an SWR that just misses the goal isn't printed as if it were the goal.
-fn swr(ratio: F64) -> Text {
-  nearest = ratio.round_to(2)
-  fixed(if nearest < ratio { nearest + 0.01 } else { nearest }, 2)
-}
-
-type Tenths = Decimal(1)
-
-// Rounds down, so that a rejection that just misses its goal isn't printed as if it were the goal.
-fn in_tenths(level: Decibels) -> Text { Tenths.units(level.units.floor_div(100_000)).text() }
-
-fn ohms(impedance: Complex) -> Text {
-  sign = if impedance.im < 0.0 { "-" } else { "+" }
-  "{fixed(impedance.re, 1)} {sign} j{fixed(impedance.im.abs(), 1)}"
-}
-
-// Gives one place, and more if they aren't zeros.
-fn up_to(places: u8, number: F64) -> Text {
-  text = fixed(number, places).without_trailing_zeros()
-  if text.contains(".") { text } else { "{text}.0" }
-}
 
 fn cut_length(millimeters: F64) -> Text { up_to(3, millimeters) }
 
@@ -267,29 +229,6 @@ pub fn trimming(described: Description, before: Design, after: Design) -> Text {
   "TRIMMING\n{unicode.format_table(rows, [:left, :right, :right])}"
 }
 
-// Says what a trimmed design misses, if anything. A missed match comes first, and is told alone.
-pub fn missed_goals(described: Description, best: Design) -> Text? {
-  proved require best.rejections.size == described.arcs.size
-  claim (result is none)
-    == (best.meets(described.swr_goal)
-      and every at, arc in described.arcs { best.rejections[at].level >= arc.needed })
-
-  if not best.meets(described.swr_goal) { return "no design was found that meets the SWR goal" }
-  var names = List<Text>()
-  for at, arc in described.arcs {
-    if not best.rejections[at].meets(arc) { names.push(arc.name) }
-  }
-
-  if names.is_empty() { return none }
-  "the best design that was found has too little rejection of {names.join(", ")}"
-}
-
-// Says what to do about dimensions that were passed over for this arc.
-pub fn segment_advice(arc: TopArc) -> Text {
-  "some dimensions were passed over, as their segments are too long for the arc {arc.name} "
-    + "at {arc.megahertz} MHz: give the wires more `segments`"
-}
-
 const boom_warning =
   "These figures leave out a boom's effect, so a goal that they meet may be missed.\n"
 
@@ -327,52 +266,4 @@ pub fn on_design(described: Description, shown: Design, lists_currents: Bool) ->
   if not described.arcs.is_empty() { sections.push(arc_rejections(described, shown.rejections)) }
   sections.push(mismatch(described, shown.swept))
   sections.join("\n") + caution(described, shown.built)
-}
-
-expect fixed(-0.004, 2) == "0.00" and fixed(-0.006, 2) == "-0.01" and fixed(-10.0, 1) == "-10.0"
-expect up_to(3, 440.0) == "440.0" and up_to(3, 84.65) == "84.65" and up_to(3, -0.0004) == "0.0"
-expect swr(1.503) == "1.51" and swr(1.499) == "1.50" and swr(1.1) == "1.10"
-expect ohms(Complex { re: 50.0, im: -3.26 }) == "50.0 - j3.3"
-expect decibels(100.0) == "20.00" and decibels(0.0) == "null"
-
-test in_tenths {
-  17.999999 => "17.9"
-  18.0      => "18.0"
-  0.3       => "0.3"
-  0.0       => "0.0"
-  -0.000001 => "-0.1"
-  -0.6      => "-0.6"
-}
-
-test "an arc meets a goal that it just reaches, and misses it by a millionth less" {
-  arc = Arc { name: "campus", from: 216, to: 228, goal: 12.55, needed: 12.55 }
-  least = Rejection { level: 12.55, bearing: 220, megahertz: 161.5 }
-  told = "campus: 12.5 dB at 220 degrees and 161.500 MHz, which"
-  expect arc_line(arc, least) == "{told} meets the goal of 12.55.\n"
-  expect arc_line(arc, Rejection { ..least, level: 12.549999 })
-    == "{told} misses the goal of 12.55.\n"
-}
-
-test "each side of a pattern has its own column" {
-  horizontal = List.filled_by(360, degrees => if degrees < 180 { 10.0 } else { 100.0 })
-  vertical = horizontal.map(gain => 1.0 / gain)
-  row = pattern_table(horizontal, vertical).lines()[2].words().list()
-  expect row == ["15", "10.00", "20.00", "-10.00", "-20.00"]
-}
-
-test "a printed SWR is the least hundredth that's no better than the real one" (excess: u32) {
-  ratio = 1.0 + F64(excess) / 7000.0
-  printed = swr(ratio).to_float() else panic("an SWR is a number")
-  hundredth_below = ((printed * 100.0).round() - 1.0) / 100.0
-  expect hundredth_below < ratio <= printed
-}
-
-// This is the float just above 4.31.
-expect swr(1.0 + 23_170.0 / 7000.0) == "4.32" and swr(4.31) == "4.31"
-
-test "the outer ring is above the peak of both plots" {
-  flat = List.filled(360, 1.0)
-  strong = List.filled_by(360, degrees => if degrees == 90 { 11.0 } else { 1.0 })
-  expect pattern_plots(flat, strong).contains("The outer ring is 11 dBi")
-  expect pattern_plots(strong, flat).contains("The outer ring is 11 dBi")
 }
