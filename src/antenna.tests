@@ -1,6 +1,5 @@
 import random
-import vectors { vec3 }
-import ./models { dipole, element, meter_band, square_loop }
+import ./models { dipole, element, meter_band, square_loop, turned_joint }
 import ./parser
 
 fn laid_out(text: Str) -> Antenna {
@@ -288,20 +287,9 @@ test "a thin wire may leave a slanted mast at a right angle" {
 // ends well within the mast's radius.
 test "whether a joint is accepted follows from its angle, however it's turned" (seed: u16) {
   var rng = random.new(seed)
-  directions = List.filled_by(3, _ => {
-    vec3(rng.float() - 0.5, rng.float() - 0.5, rng.float() - 0.5)
-  })
-
-  along = directions[0] / directions[0].length()
-  across = along.cross(directions[1]) / along.cross(directions[1]).length()
-  hub = directions[2] * 10.0.pow(8.0 * rng.float())
+  joint = turned_joint(edit rng)
   degrees = each(45.0, 89.999, 90.0, 90.001, 180.0)
-  tip = hub + (along * degrees.to_radians().cos() + across * degrees.to_radians().sin()) * 150.0
-  var text = "{meter_band}\nfeed whip\n"
-  for at, point in [hub, hub + along * 450.0, tip] {
-    text += "point p{at} at {point.x.to_fixed(9)}, {point.y.to_fixed(9)}, {point.z.to_fixed(9)}\n"
-  }
-
+  var text = "{meter_band}\nfeed whip\n{joint.points(degrees, 150.0)}"
   text += "wire mast from p0 to p1 diameter 40\nwire whip from p2 to p0 diameter 2 segments 15"
   if degrees >= 90.0 {
     expect refusal_of(text) == "accepted"

@@ -1,9 +1,8 @@
 import random
-import vectors { vec3 }
 import ./antenna
 import ./complex { Complex }
 import ./hallen { Rod, Yagi }
-import ./models { element, meter_band }
+import ./models { element, meter_band, turned_joint }
 import ./parser
 import ./trim
 
@@ -52,22 +51,11 @@ const inside_mast =
 // point of the mast's axis is their joint. They're turned, moved and described at random.
 test "a feed is refused just when its middle is no farther out than a wire's surface" (seed: u16) {
   var rng = random.new(seed)
-  directions = List.filled_by(3, _ => {
-    vec3(rng.float() - 0.5, rng.float() - 0.5, rng.float() - 0.5)
-  })
-
-  along = directions[0] / directions[0].length()
-  across = along.cross(directions[1]) / along.cross(directions[1]).length()
-  hub = directions[2] * 10.0.pow(8.0 * rng.float())
-  angle = (90.0 + 30.0 * F64(rng.below(4))).to_radians()
+  joint = turned_joint(edit rng)
+  degrees = 90.0 + 30.0 * F64(rng.below(4))
   number = 1 + rng.below(3)
   from_axis = each(15.0, 19.999, 20.0, 20.001, 25.0)
-  tip = hub + (along * angle.cos() + across * angle.sin()) * (from_axis * 5.0 / (F64(number) - 0.5))
-  var text = "{meter_band}\n"
-  for at, point in [hub, hub + along * 450.0, tip] {
-    text += "point p{at} at {point.x.to_fixed(9)}, {point.y.to_fixed(9)}, {point.z.to_fixed(9)}\n"
-  }
-
+  var text = "{meter_band}\n{joint.points(degrees, from_axis * 5.0 / (F64(number) - 0.5))}"
   (route, fed) = if rng.chance(0.5) { ("p0 to p2", number) } else { ("p2 to p0", 6 - number) }
   var wires: List<Text> = [
     "wire mast from {if rng.chance(0.5) { "p0 to p1" } else { "p1 to p0" }} diameter 40",

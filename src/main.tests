@@ -1,6 +1,7 @@
 // These tests run the real main on a simulated machine.
 import random
 import server/scenarios { CommandResult, run_command, write_file }
+import ./models { station_rod }
 import ./sweep
 
 const vee: Str = embed "../test/reports/vee.txt"
@@ -384,14 +385,6 @@ test "a reflector on the left keeps out the west, and lets in the east" with sce
 
 test "a dipole's null counts as -99 dBi, and its back as no rejection" with scenarios {
   with_tool(() => {
-    dipole = """
-      band 160 to 163 MHz checks 3
-      cable 75 ohms
-      point left at 0, 440, 0
-      point right at 0, -440, 0
-      wire rod from left to right diameter 6
-      feed rod
-      """
     lines = """
       reject end from 30 to 30 degrees by 30 dB
       reject rod from 30 to 210 degrees by 0.5 dB
@@ -402,7 +395,7 @@ test "a dipole's null counts as -99 dBi, and its back as no rejection" with scen
       end: 101.1 dB at 30 degrees and 160.000 MHz, which meets the goal of 30.
       rod: 0.0 dB at 120 degrees and 160.000 MHz, which misses the goal of 0.5.
       """
-    expect_section(dipole, lines, section)
+    expect_section(station_rod("880"), lines, section)
   })
 }
 
@@ -414,20 +407,10 @@ test "an aim with no arc changes nothing" with scenarios {
   })
 }
 
-const upright = """
-  band 160 to 163 MHz checks 3
-  cable 75 ohms
-  dimension span 950 from 800 to 1000
-  point low at 0, 0, -span/2
-  point high at 0, 0, span/2
-  wire rod from low to high diameter 6
-  feed rod
-
-  """
-
 test "an arc that includes the aim, or a bearing of 360, gets no figures" with scenarios {
   with_tool(() => {
     command = each("solve", "trim")
+    upright = station_rod("950 from 800 to 1000", is_upright: true)
     write_file("ahead", "{upright}reject paging from 300 to 20 degrees by 18 dB\naim 20 degrees")
     expect run_command("{command} ahead")
       == failure(1, "ahead: line 8: `paging` includes the aim, at 20 degrees")
@@ -441,6 +424,7 @@ const too_little = "antenna: the best design that was found has too little rejec
 
 test "trim exits with 4 if an arc is missed, and still finds the most gain" with scenarios {
   with_tool(() => {
+    upright = station_rod("950 from 800 to 1000", is_upright: true)
     write_file("rod", "{upright}aim 180 degrees\nreject north from 350 to 10 degrees by 10 dB")
     result = run_command("trim rod")
     expect result.exit_code == 4 and result.stderr == "{too_little} north\n"
@@ -468,11 +452,9 @@ test "trim names just the arcs that are missed, unless the match is missed too" 
       (1.0, 1, 4, "antenna: no design was found that meets the SWR goal\n"),
       (1.0, 20, 4, "antenna: no design was found that meets the SWR goal\n"),
     )
-    level =
-      upright.replace("0, 0, -span/2", "0, -span/2, 0").replace("0, 0, span/2", "0, span/2, 0")
     write_file(
       "rod",
-      level + """
+      station_rod("950 from 800 to 1000") + """
         goal swr {swr_goal}
         reject right from 45 to 135 degrees by {arc_goal} dB
         reject tip from 90 to 90 degrees by 50 dB
@@ -531,22 +513,12 @@ test "an upright rod keeps out a distant frequency by its mismatch alone" with s
       REJECTION, AIMED AT 180 DEGREES
       ours: 16.2 dB at 350 degrees and 90.300 MHz, which meets the goal of 10.
       """
-    rod = upright.replace("950", "880").replace("diameter 6", "diameter 6 segments 21")
+    rod = station_rod("880 from 800 to 1000", segments: 21, is_upright: true)
     expect_section(rod, lines, section)
   })
 }
 
-// It's too long for the band, so it's better matched below it.
-const long_dipole = """
-  band 160 to 163 MHz checks 3
-  cable 75 ohms
-  point left at 0, 470, 0
-  point right at 0, -470, 0
-  wire rod from left to right diameter 6 segments 21
-  feed rod
-
-  """
-
+// The rod is too long for the band, so it's better matched below it.
 test "a station may be heard better than the band, and a null counts as -99 dBi after the loss"
     with scenarios {
   with_tool(() => {
@@ -559,7 +531,7 @@ test "a station may be heard better than the band, and a null counts as -99 dBi 
       harbor: -0.6 dB at 180 degrees and 155.000 MHz, which misses the goal of 10.
       end: 100.4 dB at 90 degrees and 152.600 MHz, which meets the goal of 30.
       """
-    expect_section(long_dipole, lines, section)
+    expect_section(station_rod("940", segments: 21), lines, section)
   })
 }
 
@@ -574,7 +546,7 @@ test "a frequency in the band is compared after the loss too" with scenarios {
       rail: -0.2 dB at 180 degrees and 161.100 MHz, which misses the goal of 3.
       rear: 0.0 dB at 180 degrees and 160.000 MHz, which misses the goal of 3.
       """
-    expect_section(long_dipole, lines, section)
+    expect_section(station_rod("940", segments: 21), lines, section)
   })
 }
 
@@ -588,6 +560,7 @@ test "an arc's frequency gets no figures if it's 0, or too high for the segments
         "wire rod: its segments of 45.238 mm are too long for the arc at 929 MHz: a tenth of that wavelength is 32.270 mm",
       ),
     )
+    upright = station_rod("950 from 800 to 1000", is_upright: true)
     write_file("rod", "{upright}reject paging from {arc} MHz")
     expect run_command("{each("solve", "trim")} rod") == failure(1, "rod: {message}")
   })
@@ -597,7 +570,7 @@ test "trim gives up gain to keep out another frequency, and exits with 4 if that
     with scenarios {
   with_tool(() => {
     arc = "reject club from 170 to 190 degrees by 10 dB at 146.52 MHz"
-    write_file("rod", upright.replace("950", "880") + arc)
+    write_file("rod", station_rod("880 from 800 to 1000", is_upright: true) + arc)
     result = run_command("trim rod")
     expect result.exit_code == 4 and result.stderr == "{too_little} club\n"
     expect result.stdout.starts_with("""
@@ -642,7 +615,7 @@ test "a frequency so low that the solver overflows is refused" with scenarios {
 
 test "a cable of next to no ohms is refused, with its line" with scenarios {
   with_tool(() => {
-    write_file("cable", long_dipole.replace("cable 75", "cable 1e-320"))
+    write_file("cable", station_rod("940", segments: 21).replace("cable 75", "cable 1e-320"))
     expect run_command("{each("solve", "trim")} cable")
       == failure(1, "cable: line 2: a cable's impedance has to be at least 0.001 ohms")
   })
@@ -779,17 +752,10 @@ test "trim's caution is for the design that it found, and not for my own" with s
       each(("800 from 800 to 900", 470, false), ("990 from 800 to 1000", 520, true))
     write_file(
       "rod",
-      """
-        band 160 to 163 MHz checks 2
-        cable 75 ohms
-        dimension span {range}
-        point left at 0, span/2, 0
-        point right at 0, -span/2, 0
+      station_rod(range, segments: 7, checks: 2) + """
         point foot at 0, {mast}, -100
         point head at 0, {mast}, 100
-        wire rod from left to right diameter 6 segments 7
         wire mast from foot to head diameter 20 segments 2
-        feed rod
         """,
     )
     (own, trimmed) = (run_command("solve rod"), run_command("trim rod"))
@@ -804,20 +770,7 @@ fn advice(arc: Str, megahertz: Str) -> Text {
     + "at {megahertz} MHz: give the wires more `segments`\n"
 }
 
-// It matches best at about 880 mm. Every arc off its tip is met with ease.
-fn level_rod(range: Str, count: Int) -> Text {
-  """
-    band 160 to 163 MHz checks 2
-    cable 75 ohms
-    dimension span {range}
-    point left at 0, span/2, 0
-    point right at 0, -span/2, 0
-    wire rod from left to right diameter 6 segments {count}
-    feed rod
-
-    """
-}
-
+// Every arc off the rod's tip is met with ease.
 test "trim advises more segments if an arc's frequency holds it back, and says the rest as ever"
     with scenarios {
   with_tool(() => {
@@ -828,7 +781,7 @@ test "trim advises more segments if an arc's frequency holds it back, and says t
       (9, "255", 0, ""),
     )
     arc = "reject tv from 90 to 90 degrees by 10 dB at {megahertz} MHz"
-    write_file("rod", level_rod("810 from 800 to 1000", count) + arc)
+    write_file("rod", station_rod("810 from 800 to 1000", segments: count, checks: 2) + arc)
     result = run_command("trim rod")
     expect result.exit_code == u8(exit_code) and result.stderr == stderr
     expect not result.stdout.contains("passed over")
@@ -846,7 +799,8 @@ test "an easy arc only changes what trim finds if there's advice, which is only 
   with_tool(() => {
     var rng = random.new(seed)
     (count, high) = (5 + 2 * rng.below(2), 810 + rng.below(600))
-    rod = level_rod("800 from 700 to {high}", count) + "goal swr {1 + rng.below(2)}\n"
+    rod = station_rod("800 from 700 to {high}", segments: count, checks: 2)
+      + "goal swr {1 + rng.below(2)}\n"
 
     // The longest rod that the segments allow is from 801 to 1,400 mm at the higher arc.
     longest = 801.0 + 599.0 * rng.float()

@@ -1,5 +1,12 @@
-// Descriptions for tests. At this band's one frequency, a wavelength is exactly 1,000 mm.
+// Descriptions that tests share.
+import random
+import vectors { vec3 }
+import ./antenna
+import ./description { Position }
+import ./moments { Model, Solution }
+import ./parser
 
+// At this band's one frequency, a wavelength is exactly 1,000 mm.
 pub const meter_band = "band 299.792458 to 299.792458 MHz"
 
 // A straight wire along y, with its middle at `x`. `options` has its diameter, and any count.
@@ -12,8 +19,32 @@ pub fn element(name: Str, x: F64, length: F64, options: Str) -> Text {
     """
 }
 
-pub fn dipole(length: F64, options: Str) -> Text {
-  "{meter_band}\n{element("rod", 0.0, length, options)}feed rod\n"
+// A fed rod through the origin, along y or upright. `settings` has the band and any cable, and
+// `span` has the rod's length and any range.
+pub fn fed_rod(settings: Str, span: Str, options: Str, is_upright: Bool = false) -> Text {
+  (left, right) = if is_upright { ("0, -span/2", "0, span/2") } else { ("-span/2, 0", "span/2, 0") }
+  """
+    {settings}
+    dimension span {span}
+    point rod_left at 0, {left}
+    point rod_right at 0, {right}
+    wire rod from rod_left to rod_right {options}
+    feed rod
+
+    """
+}
+
+pub fn dipole(length: F64, options: Str) -> Text { fed_rod(meter_band, "{length}", options) }
+
+// A 6 mm rod for the station's own band, which matches best at about 880 mm. It takes seven lines.
+pub fn station_rod(
+  span: Str,
+  segments: Int? = none,
+  checks: Int = 3,
+  is_upright: Bool = false,
+) -> Text {
+  options = if segments is some(count) { "diameter 6 segments {count}" } else { "diameter 6" }
+  fed_rod("band 160 to 163 MHz checks {checks}\ncable 75 ohms", span, options, is_upright)
 }
 
 // A square loop in the y-z plane, fed in the middle of its bottom side.
@@ -32,4 +63,37 @@ pub fn square_loop(side: F64, options: Str) -> Text {
     feed bottom
 
     """
+}
+
+// Where two wires meet, turned and moved at random. `along` and `across` are unit vectors at a
+// right angle.
+pub type Joint { hub: Position, along: Position, across: Position }
+
+pub fn turned_joint(edit rng: random.Rng) -> Joint {
+  directions = List.filled_by(3, _ => {
+    vec3(rng.float() - 0.5, rng.float() - 0.5, rng.float() - 0.5)
+  })
+
+  along = directions[0] / directions[0].length()
+  across = along.cross(directions[1]) / along.cross(directions[1]).length()
+  Joint { hub: directions[2] * 10.0.pow(8.0 * rng.float()), along, across }
+}
+
+// Describes the joint as p0, the top of a 450 mm mast as p1, and as p2, the tip of a wire that
+// leaves the mast at this angle.
+pub fn Joint.points(self, degrees: F64, length: F64) -> Text {
+  angle = degrees.to_radians()
+  tip = @hub + (@along * angle.cos() + @across * angle.sin()) * length
+  var text = ""
+  for at, point in [@hub, @hub + @along * 450.0, tip] {
+    text += "point p{at} at {point.x.to_fixed(9)}, {point.y.to_fixed(9)}, {point.z.to_fixed(9)}\n"
+  }
+
+  text
+}
+
+// Solves a description as it stands, at the top of its band.
+pub fn solved(text: Str) -> Solution {
+  described = parser.parse(text)
+  Model.new(antenna.lay_out(described, described.values())).solve(described.band.high)
 }

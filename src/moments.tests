@@ -1,11 +1,5 @@
 import ./hallen { Rod, Yagi }
-import ./models { dipole, element, meter_band, square_loop }
-import ./parser
-
-fn solved(text: Str) -> Solution {
-  described = parser.parse(text)
-  Model.new(antenna.lay_out(described, described.values())).solve(described.band.high)
-}
+import ./models { dipole, element, meter_band, solved, square_loop }
 
 fn ohms(text: Str) -> Complex { solved(text).impedance }
 

@@ -1,14 +1,9 @@
 import math { tau }
 import random
 import ./antenna
-import ./models { dipole, element, meter_band, square_loop }
+import ./models { dipole, element, meter_band, solved, square_loop }
 import ./parser
 import ./refusal { Refusal }
-
-fn solved(text: Str) -> Solution {
-  described = parser.parse(text)
-  moments.Model.new(antenna.lay_out(described, described.values())).solve(described.band.high)
-}
 
 test "a thin half-wave dipole has the textbook's pattern" {
   solution = solved(dipole(500.0, "diameter 0.001"))

@@ -1,5 +1,5 @@
 import ./antenna
-import ./models { dipole, meter_band }
+import ./models { fed_rod }
 import ./parser
 
 test "frequencies are evenly spaced, and include both ends of the band" {
@@ -39,8 +39,8 @@ test "SWR and loss follow from the reflection" (resistance: u8, reactance: i8) {
 }
 
 fn swept(band: Str) -> Sweep {
-  described = parser.parse(dipole(480.0, "diameter 2 segments 15").replace(meter_band, band))
-  across_band(antenna.lay_out(described, []), 72.0, [])
+  described = parser.parse(fed_rod(band, "480", "diameter 2 segments 15"))
+  across_band(antenna.lay_out(described, described.values()), 72.0, [])
 }
 
 test "the worst match may be at either end of the band, or inside it" {

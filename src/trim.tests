@@ -1,20 +1,9 @@
 import random
-import ./models { square_loop }
+import ./models { element, fed_rod, square_loop }
 import ./parser
 
-// A dipole whose wavelength is about 1,000 mm. `range` is the rest of its dimension's line.
-fn dipole(range: Str, options: Str) -> Text {
-  """
-    band 295 to 305 MHz checks 3
-    cable 72 ohms
-    dimension span {range}
-    point left at 0, -span/2, 0
-    point right at 0, span/2, 0
-    wire rod from left to right {options}
-    feed rod
-
-    """
-}
+// A wavelength is about 1,000 mm here.
+const settings = "band 295 to 305 MHz checks 3\ncable 72 ohms"
 
 fn trimmed(text: Str) -> Design {
   described = parser.parse(text)
@@ -25,7 +14,7 @@ const coarse = "diameter 2 segments 7"
 
 test "it finds the length that trying every one finds, whether the goal can be met or not" {
   goal = each(1.5, 1.1)
-  text = dipole("520 from 400 to 600", coarse) + "goal swr {goal}"
+  text = fed_rod(settings, "520 from 400 to 600", coarse) + "goal swr {goal}"
   described = parser.parse(text)
   all = List.filled_by(2001, tenths => design.assess(described, [F64(4000 + tenths) / 10.0]))
   matched = all.filter(candidate => candidate.swr() <= goal)
@@ -36,25 +25,29 @@ test "it finds the length that trying every one finds, whether the goal can be m
 }
 
 test "a dimension stays in its range, even between tenths of a millimeter" {
-  expect trimmed(dipole("420 from 400 to 450.06", coarse)).values == [450.06]
-  expect trimmed(dipole("520 from 500.04 to 600", coarse)).values == [500.04]
+  expect trimmed(fed_rod(settings, "420 from 400 to 450.06", coarse)).values == [450.06]
+  expect trimmed(fed_rod(settings, "520 from 500.04 to 600", coarse)).values == [500.04]
 }
 
 test "it stops where segments would get too short or too long" {
-  expect trimmed(dipole("520 from 300 to 600", "diameter 35 segments 7")).values == [490.0]
-  expect trimmed(dipole("250 from 200 to 600", "diameter 2 segments 3")).values == [294.8]
+  expect trimmed(fed_rod(settings, "520 from 300 to 600", "diameter 35 segments 7")).values
+    == [490.0]
+  expect trimmed(fed_rod(settings, "250 from 200 to 600", "diameter 2 segments 3")).values
+    == [294.8]
 }
 
 test "it stops where segments would get too long for an arc's frequency" {
   arc = "reject paging from 180 to 180 degrees by 1 dB at 470 MHz"
-  expect trimmed(dipole("420 from 400 to 600", coarse) + "goal swr 1\n{arc}").values == [446.4]
+  expect trimmed(fed_rod(settings, "420 from 400 to 600", coarse) + "goal swr 1\n{arc}").values
+    == [446.4]
 }
 
 test "a dimension that's fixed, or that moves no wire, is left alone" {
   spares =
     "dimension fixed 12.34\ndimension spare 50.05 from 0 to 90\npoint unused at spare, 0, 0\n"
-  expect trimmed(spares + dipole("520 from 400 to 600", coarse)).values[..2] == [12.34, 50.05]
-  expect trimmed(spares + dipole("520", coarse)) fails NothingToTrim {}
+  expect trimmed(spares + fed_rod(settings, "520 from 400 to 600", coarse)).values[..2]
+    == [12.34, 50.05]
+  expect trimmed(spares + fed_rod(settings, "520", coarse)) fails NothingToTrim {}
 }
 
 test "a trimmed loop is resonant, and still closed" {
@@ -68,7 +61,7 @@ test "a trimmed loop is resonant, and still closed" {
 // steps differ, and the reflector is left in front.
 test "a reflector that starts in front gets behind, with the steps that a fixed span brings" {
   best = trimmed(
-    dipole("470", coarse) + """
+    fed_rod(settings, "470", coarse) + """
       goal swr 3
       dimension x 150 from -300 to 300
       point a at x, -260, 0
@@ -83,7 +76,7 @@ test "a reflector that starts in front gets behind, with the steps that a fixed 
 test "it stops before a wire touches one that it isn't joined to" {
   // The rod would match at about 475 mm, but a short bar crosses its line 220 mm from its middle.
   best = trimmed(
-    dipole("400 from 300 to 600", coarse) + """
+    fed_rod(settings, "400 from 300 to 600", coarse) + """
       point a at -10, 220, 0
       point b at 10, 220, 0
       wire bar from a to b diameter 2 segments 2
@@ -121,11 +114,12 @@ test "a dimension is trimmed whichever coordinate it's in, and whichever end of 
     wire rod from {each("base to tip", "tip to base")} {coarse}
     feed rod
     """)
-  expect best.values == trimmed(dipole("520 from 400 to 600", coarse) + "goal swr 1").values
+  expect best.values
+    == trimmed(fed_rod(settings, "520 from 400 to 600", coarse) + "goal swr 1").values
 }
 
 test "a design that's better than any in whole tenths is left as it was described" {
-  text = dipole("520 from 400 to 600", coarse) + "goal swr 1"
+  text = fed_rod(settings, "520 from 400 to 600", coarse) + "goal swr 1"
   in_tenths = trimmed(text)
   described = parser.parse(text)
   nearby =
@@ -147,7 +141,7 @@ fn rank(candidate: Design, described: Description) -> (Bool, F64, F64) {
 }
 
 fn with_reflector(range: Str) -> Text {
-  dipole("460", coarse) + """
+  fed_rod(settings, "460", coarse) + """
     dimension back {range}
     point a at -150, -back/2, 0
     point b at -150, back/2, 0
@@ -197,21 +191,24 @@ test "with an arc's own frequency too, it finds the length that trying every one
 }
 
 test "an arc that every design misses alike leaves the choice to gain" {
-  text = dipole("520 from 400 to 600", coarse)
+  text = fed_rod(settings, "520 from 400 to 600", coarse)
   best = trimmed(text + "reject back from 180 to 180 degrees by 10.1 dB")
   expect best.shortfall == 10.1 and best.values == trimmed(text).values
 }
 
 // The match gets better as the reflector moves away from the rod, to either side.
 fn sliding_reflector(range: Str, swr_goal: F64) -> Text {
-  dipole("470", coarse).replace("dimension span 470", "dimension x {range}").replace("span", "470")
-    + """
-      goal swr {swr_goal}
-      point a at x, -260, 0
-      point b at x, 260, 0
-      wire reflector from a to b {coarse}
+  """
+    {settings}
+    goal swr {swr_goal}
+    {element("rod", 0.0, 470.0, coarse)}
+    feed rod
+    dimension x {range}
+    point a at x, -260, 0
+    point b at x, 260, 0
+    wire reflector from a to b {coarse}
 
-      """
+    """
 }
 
 test "a poor design that meets the SWR goal gets no second search" {
