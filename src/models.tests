@@ -2,7 +2,7 @@
 import random
 import vectors { vec3 }
 import ./antenna
-import ./description { Position }
+import ./description { Description, Position }
 import ./moments { Model, Solution }
 import ./parser
 
@@ -91,6 +91,24 @@ pub fn Joint.points(self, degrees: F64, length: F64) -> Text {
 
   text
 }
+
+// The first rod is fed. Each is given as its place along x, and its length.
+pub fn described_yagi(settings: Str, options: Str, rods: [(F64, F64)]) -> Description {
+  var text = "{settings}\nfeed rod0\n"
+  for at, (x, length) in rods { text += element("rod{at}", x, length, options) }
+  parser.parse(text)
+}
+
+pub const six_rods = [
+  (0.0, 869.9),
+  (-498.9, 899.3),
+  (344.5, 845.8),
+  (864.7, 820.2),
+  (1506.6, 814.4),
+  (2104.5, 820.8),
+]
+
+pub const three_rods = [(0.0, 842.1), (-500.0, 897.4), (499.8, 809.8)]
 
 // Solves a description as it stands, at the top of its band.
 pub fn solved(text: Str) -> Solution {

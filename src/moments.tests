@@ -1,19 +1,9 @@
-import ./hallen { Rod, Yagi }
 import ./models { dipole, element, meter_band, solved, square_loop }
 
 fn ohms(text: Str) -> Complex { solved(text).impedance }
 
 fn is_within(percent: F64, found: F64, expected: F64) -> Bool {
   found.is_near(expected, expected.abs() * percent / 100.0)
-}
-
-test "a half-wave dipole agrees with Hallén's equation, however it's divided" {
-  // The current isn't free to curve within the feed's gap, so a long gap is a little further off.
-  (count, margin) = each((7, 2.0), (21, 1.0), (41, 1.0))
-  diameter = each(0.01, 0.5, 2.0, 6.0)
-  tube = Yagi { rods: [Rod { x: 0.0, length: 500.0 }], diameter, gap: 500.0 / F64(count) }
-  found = ohms(dipole(500.0, "diameter {diameter} segments {count}"))
-  expect (found - tube.solve(299.792458).impedance).abs() < margin
 }
 
 test "a short dipole has the textbook's resistance, and is a capacitor" {

@@ -2,8 +2,8 @@
 // physics with the real one: it matches Hallén's equation at points, takes each rod for a tube, and
 // makes its steps finer toward the tips, where the charge gathers.
 import math { pi, tau }
-import ./complex { Complex }
-import ./matrix { Matrix }
+import ../complex { Complex }
+import ../matrix { Matrix }
 
 pub data Rod { x: F64, length: F64 }
 
