@@ -2,12 +2,11 @@
 import random
 import server/scenarios { CommandResult, run_command, write_file }
 import ./models { station_rod }
-import ./sweep
 
-const vee: Str = embed "../test/reports/vee.txt"
+pub const vee: Str = embed "../test/reports/vee.txt"
 const vee_report: Str = embed "../test/reports/vee.out"
-const quad: Str = embed "../examples/quad.txt"
-const yagi: Str = embed "../examples/yagi.txt"
+pub const quad: Str = embed "../examples/quad.txt"
+pub const yagi: Str = embed "../examples/yagi.txt"
 
 pub fn with_tool(scene: fn()) {
   scenarios.run(main, autostart: false, files: [("vee", vee)], scene)
@@ -116,159 +115,6 @@ test "the match is told at its worst frequency, and the gain at its own" with sc
       Least forward gain, after the loss: 5.97 dBi at 163.000 MHz.
 
       """)
-  })
-}
-
-const ground_plane = """
-  band 160 to 163 MHz checks 3
-  point hub at 0, 0, 0
-  point top at 0, 0, 450
-  point east at 400, 0, -300
-  point west at -400, 0, -300
-  wire east from east to hub diameter 2 segments 5
-  wire whip from hub to top diameter 2 segments 5
-  wire west from hub to west diameter 2 segments 5
-  feed whip segment 1
-
-  """
-
-test "the break for the feed is in the named segment, from the wire's first point" with scenarios {
-  with_tool(() => {
-    (feed, line) = each(
-      ("whip segment 1", "whip 45.0 mm from hub, in segment 1"),
-      ("whip segment 4", "whip 315.0 mm from hub, in segment 4"),
-      ("whip", "whip 225.0 mm from hub, in segment 3"),
-      ("east segment 5", "east 450.0 mm from east, in segment 5"),
-    )
-    write_file("plane", ground_plane.replace("whip segment 1", feed))
-    expect run_command("solve plane").stdout
-      .contains("\nFeed: break {line}.\nJoin at hub: east, whip, west.\n\n")
-  })
-}
-
-// A bent wire and a loose one, of any thickness and count, at whole tenths of a millimeter.
-fn odd_antenna(seed: u8) -> Text {
-  var rng = random.new(seed)
-  options =
-    List.filled_by(3, _ => "diameter {F64(1 + rng.below(40)) / 8.0} segments {4 + rng.below(3)}")
-  offsets = List.filled_by(6, _ => F64(rng.below(1500)) / 10.0)
-  """
-    band 160 to 163 MHz checks 3
-    cable 75 ohms
-    dimension arm 400 from 350 to 500
-    point low at {offsets[0]}, {offsets[1]}, -420
-    point bend at 0, 0, 0
-    point high at -{offsets[2]}, {offsets[3]}, arm
-    point c at -300, {offsets[4]}, -300
-    point d at -400, -{offsets[5]}, 300
-    wire loose from d to c {options[0]}
-    wire lower from {if rng.chance(0.5) { "low to bend" } else { "bend to low" }} {options[1]}
-    wire upper from bend to high {options[2]}
-    feed {if rng.chance(0.5) { "lower" } else { "upper" }} segment {1 + rng.below(4)}
-    """
-}
-
-const micron = 0.001
-
-// Describes the antenna that someone would build from just this report's cutting list, for the same
-// band, cable, goal and arcs as the original. The list's lengths have to agree with its positions.
-fn as_built(original: Str, printed: Str) -> Text {
-  kept = original.lines()
-    .filter(line => line.words().first() is some("band" | "cable" | "goal" | "aim" | "reject"))
-  lines = printed.lines()
-  heading = lines.find("CUTTING LIST (mm)") else panic("a report has a cutting list")
-  var text = kept.join("\n") + "\n", points = Set<Text>()
-  var segment_lengths = Map<Text, F64>()
-  for line in lines[heading + 2..] {
-    words = line.replace("(", "").replace(")", "").replace(",", "").words().map(word => copy word)
-    if words is ["Feed:", "break", wire, distance, "mm", "from", _, "in", "segment", last] {
-      number = last.trim_suffix(".")
-      segment = segment_lengths.get(wire) else panic("the fed wire is listed")
-      expect number_in(distance).is_near(segment * (number_in(number) - 0.5), micron)
-      return "{text}{points.keys().join("\n")}\nfeed {wire} segment {number}"
-    }
-
-    [name, length, diameter, count, from, x1, y1, z1, to, x2, y2, z2] = words else panic("a row")
-    offsets = [(x1, x2), (y1, y2), (z1, z2)].map(((a, b)) => number_in(b) - number_in(a))
-    span = offsets[0].hypot(offsets[1]).hypot(offsets[2])
-    expect number_in(length).is_near(span, micron)
-    segment_lengths[name] = span / number_in(count)
-    points.add("point {from} at {x1}, {y1}, {z1}")
-    points.add("point {to} at {x2}, {y2}, {z2}")
-    text += "wire {name} from {from} to {to} diameter {diameter} segments {count}\n"
-  }
-
-  panic("a cutting list has a feed")
-}
-
-fn number_in(word: Str) -> F64 { word.to_float() else panic("`{word}` is a number") }
-
-test "an antenna that's built from the cutting list gives the same report" with scenarios {
-  with_tool(() => {
-    seed = each(0..12)
-    command = if seed < 3 { "trim" } else { "solve" }
-    write_file("odd", odd_antenna(u8(seed)))
-    printed = run_command("{command} odd --currents").stdout
-    write_file("built", as_built(odd_antenna(u8(seed)), printed))
-    rebuilt = run_command("solve built --currents")
-    expect rebuilt.exit_code == 0 and printed.ends_with(rebuilt.stdout)
-  })
-}
-
-// A bent wire and a loose one, for a wavelength from 10 mm to 10 m, with points that fall anywhere.
-fn unrounded_antenna(seed: u16) -> Text {
-  var rng = random.new(seed)
-  wavelength = 10.0.pow(1.0 + 3.0 * rng.float())
-  megahertz = 299_792.458 / wavelength
-  var text = "band {megahertz * 0.99} to {megahertz} MHz checks 2\n"
-  for name, corner in [(0, 0, -4), (0, 0, 0), (0, 0, 4), (-3, 0, -4), (-3, 0, 4)] {
-    var steps = List<Text>()
-    for whole in [corner.0, corner.1, corner.2] {
-      steps.push(((F64(whole) + rng.float()) * wavelength / 20.0).to_fixed(12))
-    }
-
-    text += "point p{name} at {steps.join(", ")}\n"
-  }
-
-  options = "diameter {wavelength / 500.0} segments 5"
-  """
-    {text}
-    wire lower from p0 to p1 {options}
-    wire upper from p1 to p2 {options}
-    wire loose from p3 to p4 {options}
-    feed upper segment {1 + rng.below(5)}
-    """
-}
-
-fn readings(text: Str) -> List<sweep.Reading> {
-  design.assess(parser.parse(text), []).swept.readings
-}
-
-test "at any size, the cutting list gives the antenna whose figures are printed" (seed: u16) {
-  text = unrounded_antenna(seed)
-  described = parser.parse(text)
-  printed = report.on_design(described, design.assess(described, []), false)
-  rebuilt = readings(as_built(text, printed))
-  for at, told in readings(text) {
-    expect (rebuilt[at].impedance - told.impedance).abs() < 1e-4 * told.impedance.abs()
-    expect rebuilt[at].net_gain().is_near(told.net_gain(), 1e-4 * told.net_gain())
-  }
-}
-
-test "the quad that's built from its trimmed cutting list meets the goal too" with scenarios {
-  with_tool(() => {
-    // These are the dimensions that `trim` finds. Each corner is half a side from the middle.
-    trimmed = quad
-      .replace("170 from", "169.4 from")
-      .replace("185 from", "178 from")
-      .replace("130 from", "103.5 from")
-    write_file("quad", trimmed)
-    printed = run_command("solve quad").stdout
-    expect printed.contains("which meets the goal of 1.3.")
-    write_file("built", as_built(trimmed, printed))
-    rebuilt = run_command("solve built").stdout
-    expect rebuilt.contains("which meets the goal of 1.3.")
-    expect rebuilt == printed
   })
 }
 
@@ -466,26 +312,6 @@ test "trim names just the arcs that are missed, unless the match is missed too" 
   })
 }
 
-test "an antenna that's built from the cutting list has the rejection that was told"
-    with scenarios {
-  with_tool(() => {
-    seed = u8(each(0..3))
-    text = """
-      {odd_antenna(seed)}
-      goal swr 3
-      aim 40 degrees
-      reject far from 190 to 250 degrees by 4 dB
-      reject near from 300 to 5 degrees by 0.5 dB
-      {each("", "reject paging from 180 to 200 degrees by 6 dB at 152.6 MHz")}
-      """
-    write_file("odd", text)
-    printed = run_command("trim odd").stdout
-    write_file("built", as_built(text, printed))
-    rebuilt = run_command("solve built").stdout
-    expect rebuilt.contains("\nREJECTION, AIMED AT 40") and printed.ends_with(rebuilt)
-  })
-}
-
 test "an arc with its own frequency is judged there, and may be mixed with the other kind"
     with scenarios {
   with_tool(() => {
@@ -648,121 +474,6 @@ test "whatever the size of its numbers, a model is refused or gets finite figure
 fn report_on(text: Str) -> Text {
   described = parser.parse(text)
   report.on_design(described, design.assess(described, described.values()), true)
-}
-
-// The reflector and the director pass through the boom, and the fed rod sits above it.
-const on_boom = """
-  band 450 to 456 MHz checks 3
-  point f1 at 0, -152.25, 20
-  point f2 at 0,  152.25, 20
-  point r1 at -160, -159.45, 0
-  point r  at -160, 0, 0
-  point r2 at -160,  159.45, 0
-  point d1 at 120, -135.25, 0
-  point d  at 120, 0, 0
-  point d2 at 120,  135.25, 0
-  wire driven from f1 to f2 diameter 6
-  wire ra from r to r1 diameter 6
-  wire rb from r to r2 diameter 6
-  wire da from d to d1 diameter 6
-  wire db from d to d2 diameter 6
-  wire boom from r to d diameter 25
-  feed driven
-  reject paging from 150 to 230 degrees by 18 dB
-
-  """
-
-// The same rods, with a tube's axis this far below the reflector's.
-fn above_tube(depth: Str) -> Text {
-  """
-    band 450 to 456 MHz checks 3
-    point f1 at 0, -152.25, 20
-    point f2 at 0,  152.25, 20
-    point r1 at -160, -159.45, 0
-    point r2 at -160,  159.45, 0
-    point d1 at 120, -135.25, 0
-    point d2 at 120,  135.25, 0
-    point tail at -180, 0, -{depth}
-    point nose at 140, 0, -{depth}
-    wire tube from tail to nose diameter 25
-    wire driven from f1 to f2 diameter 6
-    wire director from d1 to d2 diameter 6
-    wire reflector from r1 to r2 diameter 6
-    feed driven
-
-    """
-}
-
-fn caution(rod: Str, boom: Str) -> Text {
-  "Caution: wire {rod} is on or near the thicker wire {boom}. These figures leave out a boom's "
-    + "effect, so a goal that they meet may be missed.\n"
-}
-
-test "a rod on or near a thicker boom gets the same figures, and then a caution" with scenarios {
-  with_tool(() => {
-    (text, last_line) = each(
-      (copy on_boom, caution("driven", "boom")),
-      (above_tube("49"), caution("director", "tube")),
-      (above_tube("51"), ""),
-    )
-    write_file("yagi", text)
-    result = run_command("solve yagi{each("", " --currents")}")
-    expect result.exit_code == 0 and result.stderr == ""
-    expect result.stdout.ends_with("""
-      450.000   40.1 + j2.4  1.26     0.06         7.99    -10.02
-      453.000   39.6 + j7.0  1.33     0.08         8.08    -10.24
-      456.000  39.0 + j11.8  1.44     0.14         8.16     -9.84
-      Worst SWR: 1.44 at 456.000 MHz, which meets the goal of 1.5.
-      Least forward gain, after the loss: 7.94 dBi at 450.000 MHz.
-      {last_line}
-      """)
-  })
-}
-
-test "a ground plane on a mast gets no caution, if its radials slope enough" with scenarios {
-  with_tool(() => {
-    write_file(
-      "mast",
-      """
-        band 160 to 163 MHz checks 3
-        point hub at 0, 0, 0
-        point top at 0, 0, 425
-        point a at 330, 0, -330
-        point b at -330, 0, -330
-        point c at 0, 330, -330
-        point d at 0, -330, -330
-        point foot at 0, 0, -1000
-        wire whip from hub to top diameter 3 segments 11
-        wire a from hub to a diameter 3
-        wire b from hub to b diameter 3
-        wire c from hub to c diameter 3
-        wire d from hub to d diameter 3
-        wire mast from hub to foot diameter 20
-        feed whip segment 1
-        """,
-    )
-    expect run_command("solve mast").stdout.ends_with("after the loss: 1.05 dBi at 160.000 MHz.\n")
-  })
-}
-
-// The rod matches best at about 880 mm, where its tip is within 40 mm of the mast's axis.
-test "trim's caution is for the design that it found, and not for my own" with scenarios {
-  with_tool(() => {
-    (range, mast, is_near_before) =
-      each(("800 from 800 to 900", 470, false), ("990 from 800 to 1000", 520, true))
-    write_file(
-      "rod",
-      station_rod(range, segments: 7, checks: 2) + """
-        point foot at 0, {mast}, -100
-        point head at 0, {mast}, 100
-        wire mast from foot to head diameter 20 segments 2
-        """,
-    )
-    (own, trimmed) = (run_command("solve rod"), run_command("trim rod"))
-    expect own.stdout.ends_with(caution("rod", "mast")) == is_near_before
-    expect trimmed.stdout.ends_with(caution("rod", "mast")) == not is_near_before
-    expect trimmed.exit_code == 0 and trimmed.stderr == ""
-  })
 }
 
 fn advice(arc: Str, megahertz: Str) -> Text {
