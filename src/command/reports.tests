@@ -1,6 +1,7 @@
-// Whole reports, to the byte. Each description in test/reports has its report beside it.
+// Whole reports and whole sections, to the byte. Each description in test/reports has its report
+// beside it.
 import server/scenarios { CommandResult, run_command, write_file }
-import ../main { with_tool }
+import ../main { advice, swr_missed, two_elements, with_tool }
 
 const samples = embed "../../test/reports/"
 
@@ -17,7 +18,43 @@ fn expect_report(command: Str, name: Str, exit_code: u8 = 0, stderr: Str = "") {
   })
 }
 
-const swr_missed = "antenna: no design was found that meets the SWR goal\n"
+test "solve prints a cutting list and the mismatch across the band" with scenarios {
+  expect_report("solve", "vee")
+}
+
+test "the match is told at its worst frequency, and the gain at its own" with scenarios {
+  with_tool(() => {
+    (goal, verdict) = each((1.2, "misses"), (1.25, "meets"))
+    write_file("pair", "{two_elements}goal swr {goal}")
+    expect run_command("solve pair").stdout.ends_with("""
+      160.000  42.6 - j7.0  1.25     0.05         6.34     -4.37
+      161.500  46.7 + j1.3  1.08     0.01         6.17     -4.73
+      163.000  50.6 + j9.1  1.20     0.04         6.01     -4.80
+      Worst SWR: 1.25 at 160.000 MHz, which {verdict} the goal of {goal}.
+      Least forward gain, after the loss: 5.97 dBi at 163.000 MHz.
+
+      """)
+  })
+}
+
+// The feed's current is 1 volt over the 69.7 - j0.1 ohms in the report.
+test "--currents lists every segment, and marks the feed" with scenarios {
+  with_tool(() => {
+    expect run_command("solve vee --currents").stdout.contains("""
+      CURRENTS AT 161.500 MHz, FOR 1 VOLT AT THE FEED
+      Wire    Segment      mA  Phase
+      west          1   3.232   -4.8
+      west          2   8.206   -4.1
+      west          3  11.857   -2.9
+      west          4  13.897   -1.0
+      middle        1  14.344    0.1  feed
+      east          1  13.897   -1.0
+      east          2  11.857   -2.9
+      east          3   8.206   -4.1
+      east          4   3.232   -4.8
+      """)
+  })
+}
 
 test "the currents are listed for a feed that's off center, and a wire that runs the other way"
     with scenarios {
@@ -30,9 +67,7 @@ test "a Yagi is trimmed around a fixed spacing" with scenarios {
 }
 
 test "a Yagi that's too coarse for an arc misses its match, and then gets advice" with scenarios {
-  advice = "antenna: some dimensions were passed over, as their segments are too long for the arc "
-    + "tv at 683 MHz: give the wires more `segments`\n"
-  expect_report("trim", "coarse_for_arc", 4, swr_missed + advice)
+  expect_report("trim", "coarse_for_arc", 4, swr_missed + advice("tv", "683"))
 }
 
 test "a rod that's trimmed toward a mast gets the caution" with scenarios {
