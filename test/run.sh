@@ -15,7 +15,13 @@ expect_text solved 'which misses the goal of 1.5.'
 "$PROGRAM" trim "$examples/yagi.txt" > trimmed
 expect_text trimmed 'Least forward gain (dBi)    7.47   8.72'
 
-# README's example of a signal to keep out.
+# README's first example shows that description, and the start of that report.
+sed 's/^    //' "$examples/../README.md" > readme
+sed -n '/^# A three-element/,/^feed /p' readme | diff - "$examples/yagi.txt"
+sed -n '/^TRIMMING/,/^Feed: /p' readme > shown
+sed '/^Feed: /q' trimmed | diff - shown
+
+# A signal to keep out, across the band.
 cp "$examples/yagi.txt" paging.txt
 printf 'aim 150 degrees\nreject paging from 300 to 20 degrees by 18 dB\n' >> paging.txt
 "$PROGRAM" solve paging.txt > solved
@@ -24,7 +30,7 @@ expect_text solved 'paging: 15.2 dB at 330 degrees and 163.000 MHz, which misses
 expect_text trimmed 'Least forward gain (dBi)    7.47   7.93'
 expect_text trimmed 'Rejection of paging (dB)    15.2   18.0'
 
-# The same signal, on its own frequency.
+# README's example of the same signal, on its own frequency.
 sed 's/^reject .*/& at 152.6 MHz/' paging.txt > station.txt
 "$PROGRAM" solve station.txt > solved
 expect_text solved 'paging: 12.3 dB at 330 degrees and 152.600 MHz, which misses the goal of 18.'
