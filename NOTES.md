@@ -19,76 +19,75 @@
    rules 6 and 8.
 
 ## Other rules
+
+### Descriptions
+- In a formula, a sign comes before a whole term, and a divisor ends it. So `2 * -arm`, `5 + -3` and
+  `arm / 2 * 3` are refused.
+- A bearing is written without a decimal point, as a count is. An arc may share its name with a
+  wire, a point or a dimension.
+- A diameter under 0.001 mm is refused, and so is a number or a coordinate over a billion. A band
+  has at most 100,000 checks, and a model at most 100,000 segments. Memory runs out sooner: each
+  frequency that's being solved takes 16 bytes times the square of the count of segments.
+
+### Wires and the feed
+- A wire with no `segments` gets 40 for each wavelength at the top of the band and at least 3, or
+  fewer if it's too thick for that. The fed wire gets an odd count. These counts follow the wire's
+  length as it's trimmed. A segment that's exactly at a limit may be refused, as rounding falls.
+- A middle feed on an even count of segments is refused, and so is a lone segment joined to nothing.
+- Wires touch if their axes come within the sum of their radii, and trimming may move them as near
+  as that allows. Ends count as rounded, so two 12 mm tubes with a 10 mm feed wire between them are
+  refused. Joined wires that leave their joint at an acute angle have to be that far apart by the
+  end of each one's first segment.
+- A feed is inside another wire if its segment's middle is no farther from that wire's axis than its
+  radius, with rounded ends. One within 0.000001 mm of the surface counts as on it. The refusal
+  names the first such wire, and is only given if the model has no other fault.
+- A wire is on or near a thicker one if their lines lie at more than 60 degrees, and their axes come
+  within two of the thicker's diameters, joined or not. So wires joined at 135 degrees lie at 45.
+  Exactly at a limit, either answer may be given. The caution names the first such wire in the
+  description's order, and then the first such thicker one. It changes no figure and no exit code,
+  and trimming doesn't steer away from it.
+
+### Figures
+- Forward gain is judged at the frequency where it's least, after the loss to mismatch. Gains are
+  for the polarization that suits the antenna best, and one below -99 dBi is printed as `null`.
+- Patterns and currents are for the middle of the band. A listed current is the mean along its
+  segment, and the impedance is one volt over the feed's.
+- An antenna whose feed resistance in the band is under a millionth of an ohm is refused, as
+  rounding would spoil its figures.
+- For Yagis of three to six rods, 3 to 12 mm thick, from 88 to 460 MHz, the worst SWR is within 10%
+  of the second solver's, trimmed or not. Where that solver is itself off, as its usual 24 steps can
+  be for packed rods or a very sharp resonance, the figures follow the physics.
+- A printed SWR is rounded up, to two places, a rejection down to a tenth, and a frequency to the
+  nearest kHz. The cutting list gives lengths to 0.001 mm and positions to 0.000001 mm, without the
+  zeros that would end them after the first place.
+
+### Arcs
+- A bearing of 90 more than the aim is to the right (-y). The aim turns nothing in the cutting list
+  or the patterns.
+- Rejection is taken to the nearest millionth of a dB, and neither gain counts as below -99 dBi. A
+  finer goal is printed as given, and counts as the next millionth up. Among equal rejections, an
+  arc is told the lowest frequency, and then the first bearing along it.
+- For an arc with no frequency of its own, both gains are at one frequency, and before the loss.
+- For an arc with its own frequency, even one in the band, both gains are after the loss: the band's
+  least forward gain, unrounded, and the gain toward the bearing at that frequency. For given
+  dimensions, that frequency changes nothing else. It adds no row to the mismatch table, and wires
+  that are too coarse for it aren't divided more finely. The feed's resistance there may be any
+  size, and the model is only refused if the arithmetic fails, as it does below about 1e-148 MHz.
+
+### Trimming
 - Designs rank by match, then rejection, then gain. One that misses the SWR goal is judged by its
   SWR alone, and loses to any that meets it. Of those that meet it, the least shortfall wins, which
   is the most dB by which any arc misses its goal, or 0. With equal shortfalls, even above 0, the
-  most forward gain wins.
-- Rejection is the forward gain less the gain toward a bearing, to the nearest millionth of a dB,
-  and neither counts as below -99 dBi. For an arc with no frequency of its own, both gains are at
-  one frequency, and before the loss to mismatch.
-- For an arc with its own frequency, even one in the band, both gains are after the loss: the band's
-  least forward gain, unrounded, and the gain toward the bearing at that frequency.
-- An arc's own frequency adds no row to the mismatch table, and has no say in a design's worst SWR,
-  its least forward gain or any other arc's rejection.
-- An arc is told its least rejection, rounded down to a tenth. Among equals, it's told the lowest
-  frequency, and then the first bearing along the arc.
-- An arc's goal that's finer than a millionth of a dB is printed as given, and counts as the next
-  millionth up. That changes no verdict, and makes every shortfall a whole count of millionths.
-- A bearing is written without a decimal point, as a count is. An arc may share its name with a
-  wire, a point or a dimension.
+  most forward gain wins. The best design of both searches is handed over.
+- Trimmed dimensions are whole tenths of a millimeter, or an end of their range, or as they were
+  described. The middle of a range is cut so too, before its model is checked. A dimension that
+  moves no wire stays as it was described. The same description always gives the same result.
+- Fixed dimensions add no time to speak of, and a range of few lengths takes about as long as
+  solving each once.
+- `trim` refuses a description whose own model is refused, and otherwise one in which no dimension
+  with a range moves a wire. It passes over any other dimensions that give a refused model.
 - If `trim` misses the SWR goal, its message names no arc. Otherwise it names just those that are
   missed, in the description's order.
-- The middle of a range is cut to a tenth of a millimeter, as any trimmed dimension is, before its
-  model is checked. A dimension that moves no wire stays as it was described, in both searches.
-- A fixed dimension doesn't make a search longer, but changes its random steps. So naming a length
-  can lead to another design than writing its number does, as another start can.
-- A segment may be at most a tenth of the wavelength, at the top of the band and at each arc's own
-  frequency, and must be at least twice its diameter. A described model that's too coarse for an arc
-  is refused, and isn't divided more finely for you.
-- The antenna is in free space, with no mast unless it's described as wires, and its metal has no
-  resistance.
-- The caution names the first wire in the description's order that's on or near a thicker one, and
-  then the first such thicker one. The angle is between their lines, so wires joined at 135 degrees
-  lie at 45. Exactly at a limit, either answer may be given.
-- Wires that run close together are accepted until they touch, and trimming may move them there.
-- Ends count as rounded for touching, so two 12 mm tubes with a 10 mm feed wire between them are
-  refused. One fed rod describes the same dipole.
-- Forward gain is judged at the frequency where it's least, after the loss to mismatch.
-- Gains are for the polarization that suits the antenna best. One below -99 dBi is printed as
-  `null`.
-- Patterns and currents are for the middle of the band. A listed current is the mean along its
-  segment, and the impedance is one volt over the feed's.
-- For Yagis of three to six rods, 3 to 12 mm thick, from 88 to 460 MHz, the worst SWR is within 10%
-  of the second solver's, trimmed or not. Where that solver is itself off, as its usual 24 steps can
-  be for packed rods or a very sharp resonance, the figures follow the physics. No margin is added
-  to the band or the goal.
-- A printed SWR is rounded up, to two places, and a frequency to the nearest kHz.
-- The cutting list gives lengths to 0.001 mm and positions to 0.000001 mm, without the zeros that
-  would end them after the first place.
-- A wire with no `segments` gets 40 for each wavelength at the top of the band and at least 3, or
-  fewer if it's too thick for that. The fed wire gets an odd count. These counts follow the wire's
-  length as it's trimmed.
-- A segment that's exactly at one of its two limits may be refused, as rounding falls.
-- In a formula, a sign comes before a whole term, and a divisor ends it. So `2 * -arm`, `5 + -3` and
-  `arm / 2 * 3` are refused.
-- A middle feed on an even count of segments is refused, and so is a lone segment joined to nothing.
-- Wires touch if their axes come within the sum of their radii. Joined wires that leave their joint
-  at an acute angle have to be that far apart by the end of each one's first segment.
-- A feed is inside another wire if its segment's middle is no farther from that wire's axis than its
-  radius, with rounded ends. One within 0.000001 mm of the surface counts as on it. The refusal
-  names the first such wire, and is only given if the model has no other fault. Like any refusal, it
-  comes before "there's nothing to trim".
-- Trimmed dimensions are whole tenths of a millimeter, or an end of their range, or as they were
-  described. The same description always gives the same result.
-- `trim` refuses a description whose own model is refused, or in which no dimension with a range
-  moves a wire. It passes over any other dimensions that give a refused model.
-- The advice for more `segments` names the first arc at the highest frequency, and comes after any
-  other message. Dimensions whose wires touch, or whose segments don't suit the band, don't bring
-  it.
-- An antenna whose feed resistance in the band is under a millionth of an ohm is refused, as
-  rounding would spoil its figures. So are a diameter under 0.001 mm, and a number or coordinate
-  over a billion.
-- At an arc's own frequency the resistance may be any size. That frequency is only too low if the
-  solver's arithmetic fails there, as it does below about 1e-148 MHz, and then the model is refused.
-- A band has at most 100,000 checks, and a model at most 100,000 segments. Memory runs out sooner:
-  each frequency that's being solved takes 16 bytes times the square of the count of segments.
+- The advice for more `segments` names the first arc at the highest frequency, comes after any other
+  message, and changes neither the report nor the exit code. Dimensions whose wires touch, or whose
+  segments don't suit the band, don't bring it.

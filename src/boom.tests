@@ -29,7 +29,7 @@ fn Stick.distance_to(self, other: Stick) -> F64 {
   least_of(s => least_of(t => (@from.mix(@to, s) - other.from.mix(other.to, t)).length()))
 }
 
-// The ticket's rule, worked out another way. It's empty if there's to be no caution.
+// The rule in NOTES.md, worked out another way. It's empty if there's to be no caution.
 fn expected_start(sticks: [Stick]) -> Text {
   for at, thin in sticks {
     for other_at, thick in sticks {
